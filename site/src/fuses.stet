@@ -1,0 +1,61 @@
+// What happens when the power comes on.
+import ./lineup { Lineup, Place }
+import ./stalls { Stall, draw_of, total_draw }
+
+// `stalls` are all those whose power passes through this fuse.
+pub data Fuse { rating: Size, stalls: Lineup }
+
+// One fuse at the moment that it was checked: the stalls still drawing on it, and their load.
+pub data Check { stalls: Lineup, load: Int, is_blown: Bool }
+
+// There's a check for each fuse, in the fuses' order.
+pub data Outcome { checks: List<Check>, dark: Lineup }
+
+pub fn Outcome.blown_count(self) -> Size { @checks.count(check => check.is_blown) }
+
+// Whether one of the first `count` fuses has blown and cut this stall off.
+spec fn is_cut_off(place: Place, fuses: [Fuse], checks: [Check], count: Int) -> Bool {
+  any at in 0..count { checks[at].is_blown and fuses[at].stalls.has(place) }
+}
+
+// Checks the fuses in the order given. One that blows takes its load off all those after it.
+pub fn power_up(stalls: [Stall], fuses: [Fuse], lineup: Lineup) -> Outcome {
+  claim result.checks.size == fuses.size
+  claim every at, check in result.checks {
+    check.is_blown == (check.load > fuses[at].rating)
+      and check.load == draw_of(stalls, check.stalls)
+  }
+
+  claim every at, check in result.checks {
+    every place: Place {
+      check.stalls.has(place)
+        == (lineup.has(place)
+          and fuses[at].stalls.has(place)
+          and not is_cut_off(place, fuses, result.checks, at))
+    }
+  }
+
+  claim every place: Place {
+    result.dark.has(place)
+      == (lineup.has(place) and is_cut_off(place, fuses, result.checks, fuses.size))
+  }
+
+  // No fuse is left overloaded, and nothing goes dark unless some fuse was asked for too much.
+  claim every fuse in fuses {
+    draw_of(stalls, lineup.without(result.dark).among(fuse.stalls)) <= fuse.rating
+  }
+
+  claim result.dark.is_empty()
+    == every fuse in fuses { draw_of(stalls, lineup.among(fuse.stalls)) <= fuse.rating }
+
+  var checks = List<Check>(), dark = Lineup {}
+  for fuse in fuses {
+    drawing = lineup.without(dark).among(fuse.stalls)
+    load = total_draw(stalls, drawing)
+    is_blown = load > fuse.rating
+    if is_blown { dark = dark.plus(drawing) }
+    checks.push(Check { stalls: drawing, load, is_blown })
+  }
+
+  Outcome { checks, dark }
+}
