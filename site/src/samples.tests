@@ -1,5 +1,6 @@
 // A small market that the tests of the rules share.
 import ./stalls { Stall }
+import ./wiring { Wiring }
 
 pub const street: List<Stall> = [
   Stall { trade: :noodles, draw: 3, crowd: 5 },
@@ -7,3 +8,17 @@ pub const street: List<Stall> = [
   Stall { trade: :grill, draw: 5, crowd: 7 },
   Stall { trade: :ices, draw: 2, crowd: 3 },
 ]
+
+// Generator (10 A) ─┬─ Ices
+//                   └─ Cord A (8 A) ─┬─ Grill
+//                                    └─ Cord B (6 A) ── Noodles, Boba
+pub fn chain() -> Wiring {
+  var wiring = Wiring(4, 10)
+  wiring.add_cord(:a, 8)
+  wiring.add_cord(:b, 6)
+  wiring.plug_in(:cord(:b), :a)
+  wiring.plug_in(:stall(0), :b)
+  wiring.plug_in(:stall(1), :b)
+  wiring.plug_in(:stall(2), :a)
+  wiring
+}

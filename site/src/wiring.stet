@@ -1,0 +1,162 @@
+// A tree of extension cords. The buried wiring and the player's drawing are both of this type.
+import json { Json }
+import ./fuses { Fuse }
+import ./lineup { Lineup, Place, max_stalls }
+
+// Something to plug into. Each has one fuse. A cord is known by its letter.
+pub table Outlet | label: Str {
+  generator      | "Generator"
+  a              | "Cord A"
+  b              | "Cord B"
+  c              | "Cord C"
+  d              | "Cord D"
+}
+
+// The most is more than any market can draw.
+pub type Rating = Int where 1 <= it <= 99
+
+pub data Cord { source: Outlet, rating: Rating }
+
+// `sockets` has the outlet that each stall is plugged into.
+pub type Wiring {
+  main_rating: Rating,
+  pub readonly cords: Map<Outlet, Cord>,
+  pub readonly sockets: List<Outlet>,
+}
+  claim @sockets.size <= max_stalls and not @cords.has(:generator)
+  // Every plug leads to the generator, so there are no loops and no loose ends.
+  claim every cord, _ in @cords { is_powered(@cords, cord) }
+  claim every socket in @sockets { is_powered(@cords, socket) }
+
+pub Outlet is Json
+pub Cord is Json
+pub Wiring is Json
+
+// One step toward the generator, or no step if there's no cord to follow.
+fn next(cords: Map<Outlet, Cord>, outlet: Outlet) -> Outlet {
+  cords.get(outlet)?.source else outlet
+}
+
+// The outlets on the way to the generator. Four cords need at most four steps.
+fn route(cords: Map<Outlet, Cord>, start: Outlet) -> [Outlet; 5] {
+  first = next(cords, start)
+  second = next(cords, first)
+  third = next(cords, second)
+  [start, first, second, third, next(cords, third)]
+}
+
+fn is_powered(cords: Map<Outlet, Cord>, outlet: Outlet) -> Bool {
+  route(cords, outlet)[4] == :generator
+}
+
+// Every stall is plugged straight into the generator.
+pub fn Wiring.new(stall_count: Int, main_rating: Rating) -> Wiring {
+  require 0 <= stall_count <= max_stalls
+
+  Wiring { main_rating, cords: Map(), sockets: List.filled(stall_count, Outlet.generator) }
+}
+
+pub fn Wiring.has(self, outlet: Outlet) -> Bool { outlet == :generator or @cords.has(outlet) }
+
+pub fn Wiring.outlets(self) -> List<Outlet> { Outlet.all.filter(outlet => @has(outlet)) }
+
+pub fn Wiring.unused_cord(self) -> Outlet? { Outlet.all.first_where(outlet => not @has(outlet)) }
+
+pub fn Wiring.rating(self, outlet: Outlet) -> Rating {
+  @cords.get(outlet)?.rating else @main_rating
+}
+
+// Whether the power for `other` passes through `outlet`. An outlet feeds itself.
+pub fn Wiring.feeds(self, outlet: Outlet, other: Outlet) -> Bool {
+  route(@cords, other).has(outlet)
+}
+
+// How many cords from the generator this is.
+pub fn Wiring.distance(self, outlet: Outlet) -> Int {
+  route(@cords, outlet).count(step => step != :generator)
+}
+
+pub fn Wiring.stalls_on(self, outlet: Outlet) -> Lineup {
+  claim every place: Place {
+    result.has(place) == (place < @sockets.size and @feeds(outlet, @sockets[place]))
+  }
+
+  var stalls = Lineup {}
+  for place, socket in @sockets {
+    if @feeds(outlet, socket) { stalls = stalls.plus(Lineup.only(place)) }
+  }
+
+  stalls
+}
+
+// The order in which fuses are checked.
+pub fn Wiring.farthest_first(self) -> List<Outlet> {
+  claim is_permutation(result, @outlets())
+  claim every at in 1..result.size { @distance(result[at - 1]) >= @distance(result[at]) }
+
+  @outlets().sorted_by(outlet => -@distance(outlet))
+}
+
+pub fn Wiring.fuses(self) -> List<Fuse> {
+  @farthest_first().map(outlet => Fuse { rating: @rating(outlet), stalls: @stalls_on(outlet) })
+}
+
+// A cord is farther out than what it's plugged into, and so is checked sooner.
+pub proof fn cords_lead_outward(wiring: Wiring) {
+  claim wiring.distance(:generator) == 0
+  claim every outlet, cord in wiring.cords {
+    wiring.distance(outlet) == wiring.distance(cord.source) + 1
+  }
+}
+
+pub type Plug = stall(Place) | cord(Outlet)
+
+// A plug fits any outlet that's there, unless that would make a loop.
+pub fn Wiring.fits(self, plug: Plug, outlet: Outlet) -> Bool {
+  match plug {
+    :stall(place) => @has(outlet) and place < @sockets.size
+    :cord(cord) => @has(outlet) and @cords.has(cord) and not @feeds(cord, outlet)
+  }
+}
+
+pub fn Wiring.outlet_of(self, plug: Plug) -> Outlet? {
+  match plug {
+    :stall(place) => @sockets.get(place)
+    :cord(cord) => @cords.get(cord)?.source
+  }
+}
+
+// Does nothing if the plug doesn't fit.
+pub fn Wiring.plug_in(edit self, plug: Plug, outlet: Outlet) {
+  claim if old @fits(plug, outlet) { @outlet_of(plug) == outlet } else { identical(self, old self) }
+  claim every other: Plug {
+    other == plug or @outlet_of(other) == (old self).outlet_of(other)
+  }
+
+  if not @fits(plug, outlet) { return }
+  match plug {
+    :stall(place) => @sockets[place] = outlet
+    :cord(cord) => @cords[cord] = Cord { source: outlet, rating: @rating(cord) }
+  }
+}
+
+// Plugs a new cord into the generator. Does nothing if that cord is there already.
+pub fn Wiring.add_cord(edit self, cord: Outlet, rating: Rating) {
+  if not @has(cord) { @cords[cord] = Cord { source: :generator, rating } }
+}
+
+// Whatever was plugged into the cord moves to the outlet that fed it.
+pub fn Wiring.remove_cord(edit self, cord: Outlet) {
+  source = @outlet_of(:cord(cord)) else return
+  @sockets = @sockets.map(socket => if socket == cord { source } else { socket })
+  for _, edit other in @cords {
+    if other.source == cord { other.source = source }
+  }
+
+  _ = @cords.swap_remove(cord)
+}
+
+pub fn Wiring.set_rating(edit self, outlet: Outlet, rating: Rating) {
+  if outlet == :generator { @main_rating = rating }
+  if edit @cords.get(outlet) is some(cord) { cord.rating = rating }
+}
