@@ -32,8 +32,16 @@ pub fn Lineup.first(count: Int) -> Lineup {
 // Every lineup on a street that has this many stalls, starting with the empty one.
 pub fn Lineup.all(count: Int) -> List<Lineup> {
   require 0 <= count <= max_stalls
+  claim every lineup: Lineup {
+    result.has(lineup) == lineup.without(Lineup.first(count)).is_empty()
+  }
 
-  List.filled_by(1 << count, bits => Lineup { bits: u8(bits) })
+  lineups = List.filled_by(1 << count, bits => Lineup { bits: u8(bits) })
+  prove every lineup: Lineup {
+    lineup.bits >= lineups.size or lineups[lineup.bits] == lineup
+  }
+
+  lineups
 }
 
 pub fn Lineup.has(self, place: Int) -> Bool {

@@ -1,0 +1,88 @@
+// A market with its buried wiring, and how an answer to it is judged.
+import ./fuses { Fuse, Outcome, power_up }
+import ./lineup { Lineup }
+import ./stalls { Stall, total_crowd, total_draw }
+import ./wiring { Wiring }
+
+pub data Market { stalls: List<Stall>, wiring: Wiring } where stalls.size == wiring.sockets.size
+
+pub fn Market.outcome(self, lineup: Lineup) -> Outcome {
+  power_up(@stalls, @wiring.fuses(), lineup)
+}
+
+fn blackout(stalls: [Stall], fuses: [Fuse], lineup: Lineup) -> Lineup {
+  power_up(stalls, fuses, lineup).dark
+}
+
+pub spec fn Market.offers(self, lineup: Lineup) -> Bool {
+  lineup.without(Lineup.first(@stalls.size)).is_empty()
+}
+
+pub spec fn Market.agrees(self, drawing: Wiring, lineup: Lineup) -> Bool {
+  power_up(@stalls, drawing.fuses(), lineup).dark == @outcome(lineup).dark
+}
+
+pub fn Market.supports(self, lineup: Lineup) -> Bool { @outcome(lineup).dark.is_empty() }
+
+// The lightest lineup for which the drawing has the wrong blackout, if there is one.
+pub fn Market.mistake_in(self, drawing: Wiring) -> Lineup? {
+  claim (result is none) == every lineup: Lineup {
+    if @offers(lineup) { @agrees(drawing, lineup) }
+  }
+
+  claim if result is some(lineup) { @offers(lineup) and not @agrees(drawing, lineup) }
+
+  (real, drawn) = (@wiring.fuses(), drawing.fuses())
+  wrong = Lineup.all(@stalls.size)
+    .filter(lineup => blackout(@stalls, real, lineup) != blackout(@stalls, drawn, lineup))
+  wrong.min_by(lineup => total_draw(@stalls, lineup))
+}
+
+pub fn Market.busiest(self) -> Lineup {
+  claim @offers(result) and @supports(result)
+  claim every lineup: Lineup {
+    if @offers(lineup) and @supports(lineup) {
+      total_crowd(@stalls, lineup) <= total_crowd(@stalls, result)
+    }
+  }
+
+  real = @wiring.fuses()
+  safe = Lineup.all(@stalls.size).filter(lineup => blackout(@stalls, real, lineup).is_empty())
+  safe.max_by(lineup => total_crowd(@stalls, lineup)) else Lineup {}
+}
+
+// How the opening went. `mistake` is a lineup that the drawing gets wrong.
+pub data Verdict {
+  lineup: Lineup,
+  mistake: Lineup?,
+  stayed_lit: Bool,
+  is_busiest: Bool,
+  busiest: Lineup,
+}
+
+pub fn Market.judge(self, drawing: Wiring, lineup: Lineup) -> Verdict {
+  // Only the blackouts count, and not the drawing's shape or its numbers.
+  claim (result.mistake is none) == every other: Lineup {
+    if @offers(other) { @agrees(drawing, other) }
+  }
+
+  claim result.lineup == lineup and result.stayed_lit == @supports(lineup)
+
+  // A tie for the biggest crowd is as good as a win.
+  claim result.is_busiest
+    == (@supports(lineup) and every other: Lineup {
+      if @offers(other) and @supports(other) {
+        total_crowd(@stalls, other) <= total_crowd(@stalls, lineup)
+      }
+    })
+
+  busiest = @busiest()
+  stayed_lit = @supports(lineup)
+  is_busiest = stayed_lit and total_crowd(@stalls, lineup) >= total_crowd(@stalls, busiest)
+  Verdict { lineup, mistake: @mistake_in(drawing), stayed_lit, is_busiest, busiest }
+}
+
+// The score, out of three.
+pub fn Verdict.lanterns(self) -> Int {
+  [@mistake is none, @stayed_lit, @is_busiest].count(is_won => is_won)
+}
