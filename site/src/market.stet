@@ -10,6 +10,14 @@ pub fn Market.outcome(self, lineup: Lineup) -> Outcome {
   power_up(@stalls, @wiring.fuses(), lineup)
 }
 
+// All that a player learns from switching on a lineup: what went dark, and how many fuses blew.
+pub data Sighting { dark: Lineup, blown: Size }
+
+pub fn Market.sighting(self, lineup: Lineup) -> Sighting {
+  outcome = @outcome(lineup)
+  Sighting { dark: outcome.dark, blown: outcome.blown_count() }
+}
+
 fn blackout(stalls: [Stall], fuses: [Fuse], lineup: Lineup) -> Lineup {
   power_up(stalls, fuses, lineup).dark
 }

@@ -12,8 +12,10 @@ pub table Outlet | label: Str {
   d              | "Cord D"
 }
 
-// The most is more than any market can draw.
-pub type Rating = Int where 1 <= it <= 99
+// This is more than any market can draw.
+pub const max_rating = 99
+
+pub type Rating = Int where 1 <= it <= max_rating
 
 pub data Cord { source: Outlet, rating: Rating }
 
