@@ -1,6 +1,6 @@
 // A patient electrician, who works out a wiring from blackouts alone. A market is only dealt if
 // this can solve it, so nobody is given one that takes more spare fuses than they have.
-import ./fuses { Fuse, power_up }
+import ./fuses { Fuse }
 import ./lineup { Lineup }
 import ./market { Sighting }
 import ./stalls { Stall, total_draw }
@@ -13,7 +13,7 @@ pub data Survey { drawing: Wiring, fuses_blown: Int }
 pub fn survey(stalls: [Stall], switch_on: fn(Lineup) -> Sighting) -> Survey? {
   var known = List<Fuse>(), fuses_blown = 0
   for lineup in Lineup.all(stalls.size).sorted_by(lineup => total_draw(stalls, lineup)) {
-    if not power_up(stalls, known, lineup).dark.is_empty() { continue }
+    if known.any(fuse => total_draw(stalls, lineup.among(fuse.stalls)) > fuse.rating) { continue }
     first = switch_on(lineup)
     fuses_blown += first.blown
     if first.dark.is_empty() { continue }

@@ -128,6 +128,15 @@ pub fn Wiring.outlet_of(self, plug: Plug) -> Outlet? {
   }
 }
 
+pub fn Wiring.plugs(self) -> List<Plug> {
+  List.filled_by(@sockets.size, place => Plug.stall(place))
+    + @cords.keys().map(cord => Plug.cord(cord))
+}
+
+pub fn Wiring.plugs_in(self, outlet: Outlet) -> List<Plug> {
+  @plugs().filter(plug => @outlet_of(plug) == outlet)
+}
+
 // Does nothing if the plug doesn't fit.
 pub fn Wiring.plug_in(edit self, plug: Plug, outlet: Outlet) {
   claim if old @fits(plug, outlet) { @outlet_of(plug) == outlet } else { identical(self, old self) }
