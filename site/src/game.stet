@@ -1,0 +1,101 @@
+// One night's play: the trials, the spare fuses that they use up, the drawing and the opening.
+import ./fuses { power_up }
+import ./lineup { Lineup }
+import ./market { Market, Sighting, Verdict }
+import ./stalls { total_draw }
+import ./wiring { Wiring, max_rating }
+
+// What Auntie charges for a tip, in spare fuses.
+pub const tip_price = 2
+
+// A line of the notebook. A tip is one that Auntie remembered, and the player didn't have to try.
+pub data Trial { lineup: Lineup, seen: Sighting, is_tip: Bool }
+
+pub fn Trial.cost(self) -> Size {
+  if @is_tip { tip_price } else { @seen.blown }
+}
+
+// There's a verdict once the market has opened, and then the night is over.
+pub type Game {
+  pub readonly market: Market,
+  pub readonly budget: Size,
+  pub readonly spares: Size,
+  pub readonly notebook: List<Trial> = [],
+  pub readonly drawing: Wiring,
+  pub readonly verdict: Verdict? = none,
+}
+  claim @drawing.sockets.size == @market.stalls.size
+  // The notebook never lies, and no lineup is paid for twice.
+  claim every trial in @notebook { trial.seen == @market.sighting(trial.lineup) }
+  claim every later, trial in @notebook {
+    every earlier in 0..later { @notebook[earlier].lineup != trial.lineup }
+  }
+  claim @spares == max(0, @budget - @notebook.sum(trial => trial.cost()))
+
+// The drawing starts with no cords, and a main fuse that would carry everything.
+pub fn Game.new(take market: Market, budget: Size) -> Game {
+  everything = total_draw(market.stalls, Lineup.first(market.stalls.size))
+  drawing = Wiring(market.stalls.size, everything.clamp(1, max_rating))
+  Game { market, budget, spares: budget, drawing }
+}
+
+pub fn Game.is_over(self) -> Bool { @verdict is not none }
+
+pub fn Game.trial_of(self, lineup: Lineup) -> Trial? {
+  @notebook.first_where(trial => trial.lineup == lineup)
+}
+
+pub fn Game.can_try(self, lineup: Lineup) -> Bool {
+  not @is_over() and @spares > 0 and not lineup.is_empty() and @trial_of(lineup) is none
+}
+
+pub fn Game.can_afford_tip(self) -> Bool { not @is_over() and @spares >= tip_price }
+
+// Adds the lineup to the notebook and pays for it, if that's allowed.
+pub fn Game.record(edit self, lineup: Lineup, is_tip: Bool = false) {
+  claim if old @spares == 0 or old @is_over() { identical(self, old self) }
+  claim if old @can_try(lineup) and not is_tip { @trial_of(lineup) is not none }
+  claim identical(@market, old @market)
+
+  if not @can_try(lineup) or (is_tip and not @can_afford_tip()) { return }
+  trial = Trial { lineup, seen: @market.sighting(lineup), is_tip }
+  @spares = max(0, @spares - trial.cost())
+  @notebook.push(trial)
+}
+
+// The stalls that would go dark if the drawing were right.
+pub fn Game.predicted(self, lineup: Lineup) -> Lineup {
+  power_up(@market.stalls, @drawing.fuses(), lineup).dark
+}
+
+pub fn Game.explains(self, trial: Trial) -> Bool { @predicted(trial.lineup) == trial.seen.dark }
+
+pub fn Game.redraw(edit self, take drawing: Wiring) {
+  claim if old @is_over() { identical(self, old self) }
+
+  if not @is_over() and drawing.sockets.size == @market.stalls.size { @drawing = drawing }
+}
+
+pub type Advice = looks_right | reread(Lineup) | remembers(Lineup)
+
+// Auntie names a lineup that the drawing gets wrong. She only charges if it's news.
+pub fn Game.ask_auntie(edit self) -> Advice? {
+  claim (result is none) == not old @can_afford_tip()
+  claim result is some(:remembers(_)) or identical(self, old self)
+  claim if result is some(:looks_right) { @market.mistake_in(@drawing) is none }
+
+  if not @can_afford_tip() { return none }
+  if @notebook.first_where(trial => not @explains(trial)) is some(unexplained) {
+    return Advice.reread(unexplained.lineup)
+  }
+
+  lineup = @market.mistake_in(@drawing) else return Advice.looks_right
+  @record(lineup, is_tip: true)
+  Advice.remembers(lineup)
+}
+
+pub fn Game.open(edit self, lineup: Lineup) {
+  claim if old @is_over() { identical(self, old self) }
+
+  if not @is_over() and not lineup.is_empty() { @verdict = @market.judge(@drawing, lineup) }
+}

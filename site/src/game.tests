@@ -1,0 +1,49 @@
+import ./samples { chain, street }
+
+fn sample(spares: Size) -> Game { Game(Market { stalls: street, wiring: chain() }, spares) }
+
+test "a lineup that holds is free, a blackout takes a spare, and a repeat is ignored" {
+  var game = sample(3)
+  game.record(Lineup.of([0, 2]))
+  expect game.spares == 3
+  game.record(Lineup.of([0, 1]))
+  game.record(Lineup.of([0, 1]))
+  game.record(Lineup {})
+  expect game.spares == 2 and game.notebook.size == 2
+}
+
+test "two blown fuses take two spares, or the last one, and then the trials are over" {
+  var weak = chain()
+  weak.set_rating(:generator, 6)
+  var game = Game(Market { stalls: street, wiring: weak }, each(1, 2))
+  game.record(Lineup.first(4))
+  game.record(Lineup.only(0))
+  expect game.spares == 0 and game.notebook.size == 1
+  game.open(Lineup.only(0))
+  expect game.is_over()
+}
+
+test "Auntie charges for news, and not for what the notebook says or for a drawing that's right" {
+  var game = sample(5)
+  expect game.ask_auntie() == Advice.remembers(Lineup.of([0, 1]))
+  expect game.spares == 3
+  expect game.ask_auntie() == Advice.reread(Lineup.of([0, 1]))
+  game.redraw(chain())
+  expect game.ask_auntie() == Advice.looks_right
+  expect game.spares == 3
+}
+
+test "Auntie gives no credit" {
+  var game = sample(1)
+  expect game.ask_auntie() is none
+}
+
+test "the market opens once, with the drawing as it was then" {
+  var game = sample(3)
+  game.open(Lineup {})
+  expect not game.is_over()
+  game.open(Lineup.only(0))
+  game.redraw(chain())
+  game.open(Lineup.of([0, 2, 3]))
+  expect game.verdict?.lanterns() == 1
+}
