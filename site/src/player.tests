@@ -1,0 +1,17 @@
+// Steps that the page tests share. They mostly play Monday's first market:
+//
+// Generator (10 A) ─┬─ Ices (6 A, 8 visitors)
+//                   └─ Cord (7 A) ── Noodles (2 A, 2), Popcorn (3 A, 5), Arcade (4 A, 3)
+import test_tabs { BrowserTab, css, role }
+
+// Leaves just these stalls switched on.
+pub fn pick(tab: BrowserTab, wanted: [Str]) {
+  for name in tab.texts(css(".stall .name")) {
+    if tab.is_checked(role(:switch, name)) != wanted.has(name) { tab.click(role(:switch, name)) }
+  }
+}
+
+pub fn try_out(tab: BrowserTab, wanted: [Str]) {
+  pick(tab, wanted)
+  tab.click("Power on")
+}

@@ -1,0 +1,40 @@
+import test_tabs { css, open_tab }
+import ./player { pick, try_out }
+
+with test_tabs
+
+test "each stall shows its draw and its crowd, and nothing can be tried until one is on" {
+  tab = open_tab("/")
+  expect tab.texts(css(".stall .name")) == ["Noodles", "Ices", "Popcorn", "Arcade"]
+  expect tab.texts(css(".stall .draw")) == ["2 A", "6 A", "3 A", "4 A"]
+  expect tab.texts(css(".stall .crowd")) == ["2 visitors", "8 visitors", "5 visitors", "3 visitors"]
+  expect tab.is_disabled("Power on")
+}
+
+test "a lineup gives nothing away until the power is on" {
+  tab = open_tab("/")
+  pick(tab, ["Noodles", "Popcorn", "Arcade"])
+  expect tab.texts(css(".rocker")) == ["on", "off", "on", "on"]
+  expect tab.texts(css(".headline")) == ["3 stalls drawing 9 A. Will it hold?"]
+}
+
+test "a load that equals the rating holds, draws its crowd and costs nothing" {
+  tab = open_tab("/")
+  try_out(tab, ["Ices", "Arcade"])
+  expect tab.texts(css(".rocker")) == ["off", "lit", "off", "lit"]
+  expect tab.texts(css(".headline")) == ["Everything held at 10 A."]
+  expect tab.count(css(".visitor")) == 11
+  expect tab.texts(css(".spares-left")) == ["7 spare fuses"]
+}
+
+test "a blackout darkens the stalls on the cord, and is paid for once" {
+  tab = open_tab("/")
+  try_out(tab, ["Noodles", "Ices", "Popcorn", "Arcade"])
+  expect tab.texts(css(".rocker")) == ["dark", "lit", "dark", "dark"]
+  expect tab.texts(css(".headline")) == ["Noodles, Popcorn and Arcade went dark, and 1 fuse blew."]
+  tab.click("Ices")
+  tab.click("Ices")
+  expect tab.is_visible("That lineup is already in your notebook.") and tab.is_disabled("Power on")
+  expect tab.texts(css(".spares-left")) == ["6 spare fuses"]
+  expect tab.count(css(".fuse")) == 7 and tab.count(css(".fuse.spent")) == 1
+}
