@@ -28,6 +28,13 @@ button.primary { background: var(--amber); color: #2b1700; font-weight: 700 }
 .trade-arcade { --hue: 266 }
 .trade-karaoke { --hue: 322 }
 
+/* A wire has the color of the outlet that it's plugged into. */
+.outlet-generator { --cord: #ffc247 }
+.outlet-a { --cord: #56d8ef }
+.outlet-b { --cord: #ff8cc6 }
+.outlet-c { --cord: #a0e562 }
+.outlet-d { --cord: #b9a1ff }
+
 @media (prefers-reduced-motion: reduce) {
   *, ::before, ::after { animation: none !important; transition: none !important }
 }

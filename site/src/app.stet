@@ -1,3 +1,5 @@
+import ./diagram { Diagram }
+import ./play
 import ./street { Street }
 import ./switchboard { Switchboard }
 
@@ -7,6 +9,9 @@ view Page() {
       <h1>"Blackout at the Night Market"</h1>
       <Switchboard/>
       <Street/>
+      <section class="ground" aria-label="Under the street">
+        <Diagram wiring={play.game.drawing}/>
+      </section>
     </main>
   </div>
 }

@@ -128,6 +128,13 @@ pub fn Wiring.outlet_of(self, plug: Plug) -> Outlet? {
   }
 }
 
+pub fn Wiring.stalls_behind(self, plug: Plug) -> Lineup {
+  match plug {
+    :stall(place) => Lineup.only(place)
+    :cord(cord) => @stalls_on(cord)
+  }
+}
+
 pub fn Wiring.plugs(self) -> List<Plug> {
   List.filled_by(@sockets.size, place => Plug.stall(place))
     + @cords.keys().map(cord => Plug.cord(cord))
