@@ -1,17 +1,17 @@
-import ./diagram { Diagram }
-import ./play
+import widgets/tooltips { Tooltips }
+import ./editor { Editor }
+import ./sketch
 import ./street { Street }
 import ./switchboard { Switchboard }
 
 view Page() {
-  <div class="market dark">
+  <div class="market dark" on.keydown.escape={sketch.let_go()}>
     <main class="stage">
       <h1>"Blackout at the Night Market"</h1>
       <Switchboard/>
       <Street/>
-      <section class="ground" aria-label="Under the street">
-        <Diagram wiring={play.game.drawing}/>
-      </section>
+      <section class="ground" aria-label="Under the street"><Editor/></section>
     </main>
+    <Tooltips/>
   </div>
 }

@@ -11,7 +11,6 @@ pub view Diagram(
   wiring: Wiring,
   fuse: view(Outlet) = view(outlet) { <b class="rating">"{wiring.rating(outlet)} A fuse"</b> },
   children: view(),
-  ...div,
 ) {
   live plan = arrange(wiring)
   live outcome = power_up(play.stalls, wiring.fuses(), play.switches)
@@ -20,7 +19,6 @@ pub view Diagram(
     class="diagram"
     style.min-height="{@plan.height}px"
     style.max-height="{@plan.height * 1.35}px"
-    ...
   >
     <svg
       class="wires"
@@ -42,8 +40,8 @@ pub view Diagram(
         outlet={spot.outlet}
         check={@outcome.checks[turn]}
         style.left="{spot.top.x}%"
-        style.top="{spot.top.y * 100.0 / @plan.height}%"
-        style.height="{box_height * 100.0 / @plan.height}%"
+        style.top="{@plan.percent(spot.top.y)}%"
+        style.height="{@plan.percent(box_height)}%"
       >
         fuse(spot.outlet)
       </OutletBox>

@@ -17,6 +17,9 @@ pub data Wire { key plug: Plug, outlet: Outlet, from: Point, to: Point }
 
 pub data Layout { height: F64, spots: List<Spot>, wires: List<Wire> }
 
+// The page stretches a layout to fill the ground, so it takes heights as shares of the whole.
+pub fn Layout.percent(self, pixels: F64) -> F64 { pixels * 100.0 / @height }
+
 pub fn arrange(wiring: Wiring) -> Layout {
   depth = wiring.distance(wiring.farthest_first()[0])
   floor = 66.0 + 100.0 * F64(max(depth, 2))
@@ -28,7 +31,9 @@ pub fn arrange(wiring: Wiring) -> Layout {
     spots.append(place_row(wiring, cords, floor - F64(row) * row_height, spots))
   }
 
-  wires = spots.flat_map(spot => wires_into(wiring, spot, spots))
+  // The Tab key follows the wires' order, so that's kept the same as the street's.
+  var wires = spots.flat_map(spot => wires_into(wiring, spot, spots))
+  wires.sort_by(wire => wiring.plugs().find(wire.plug) else panic("every wire has a plug"))
   Layout { height: floor + box_height, spots, wires }
 }
 
@@ -63,7 +68,7 @@ fn awkwardness(wiring: Wiring, cord: Outlet, top: Point, below: [Spot]) -> Int {
   score.to_int_clamped(0, 1000)
 }
 
-pub fn under_stall(wiring: Wiring, place: Int) -> Point {
+fn under_stall(wiring: Wiring, place: Int) -> Point {
   Point { x: (F64(place) + 0.5) * 100.0 / F64(wiring.sockets.size), y: 0.0 }
 }
 

@@ -3,6 +3,7 @@ import ./game { Game }
 import ./lineup { Lineup, Place }
 import ./nights { Night, deal }
 import ./stalls { total_crowd, total_draw }
+import ./wiring { Wiring }
 
 pub var night = Night.monday
 pub var game = Game(deal(:monday, 1), Night.monday.spares)
@@ -34,3 +35,5 @@ pub fn try_switches() {
   @game.record(@switches)
   @is_fresh = true
 }
+
+pub fn redraw(drawing: Wiring) { @game.redraw(drawing) }

@@ -15,3 +15,22 @@ pub fn try_out(tab: BrowserTab, wanted: [Str]) {
   pick(tab, wanted)
   tab.click("Power on")
 }
+
+pub fn plug_of(owner: Str) -> Text { css(".plug[aria-label^='{owner} plug']") }
+
+pub fn move_plug(tab: BrowserTab, owner: Str, outlet: Str) {
+  tab.click(plug_of(owner))
+  tab.click("Plug into {outlet}")
+}
+
+pub fn set_fuse(tab: BrowserTab, outlet: Str, amps: Str) {
+  tab.type("{outlet} fuse, in amps", amps)
+  tab.press("enter")
+}
+
+pub fn draw_monday(tab: BrowserTab) {
+  tab.click("Add a cord")
+  for stall in ["Noodles", "Popcorn", "Arcade"] { move_plug(tab, stall, "Cord A") }
+  set_fuse(tab, "Cord A", "7")
+  set_fuse(tab, "Generator", "10")
+}
