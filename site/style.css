@@ -20,7 +20,7 @@ button.primary { background: var(--amber); color: #2b1700; font-weight: 700 }
 
 /* The strip under a diagram. */
 .toolbar { display: flex; flex-wrap: wrap; align-items: center; justify-content: end; gap: 4px 6px; margin-top: auto; padding: 8px }
-.toolbar .caption { flex: 1 1 280px; color: #cdb9b9; font-size: .875rem; line-height: 1.3 }
+.toolbar .caption { flex: 1 1 340px; color: #cdb9b9; font-size: .875rem; line-height: 1.3 }
 .toolbar h2 { color: var(--moonlight); font-size: 1rem }
 
 /* Each trade has a hue, wherever it's drawn. */

@@ -1,4 +1,4 @@
-.market { display: grid; grid-template-columns: minmax(0, 1fr) clamp(340px, 27vw, 420px); min-height: 100dvh }
+.market { display: grid; grid-template-columns: minmax(0, 1fr) clamp(372px, 27vw, 420px); min-height: 100dvh }
 
 /* The street and the ground share a gutter, so that each plug is right under its stall. */
 .stage { --gutter: max(16px, (100% - 1200px) / 2); display: flex; flex-direction: column; padding: 0 }
@@ -17,7 +17,10 @@
     linear-gradient(#2e1e22, #1c1219);
 }
 
+.desk { position: sticky; top: 0; display: flex; flex-direction: column; gap: 10px; height: 100dvh; padding: 12px; overflow-y: auto }
+
 @media (max-width: 980px) {
   .market { grid-template-columns: minmax(0, 1fr) }
   .stage { --gutter: 4px }
+  .desk { position: static; height: auto }
 }

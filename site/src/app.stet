@@ -1,5 +1,6 @@
 import widgets/tooltips { Tooltips }
 import ./editor { Editor }
+import ./notebook { Notebook }
 import ./sketch
 import ./street { Street }
 import ./switchboard { Switchboard }
@@ -12,6 +13,9 @@ view Page() {
       <Street/>
       <section class="ground" aria-label="Under the street"><Editor/></section>
     </main>
+    <aside class="desk">
+      <Notebook/>
+    </aside>
     <Tooltips/>
   </div>
 }
