@@ -1,4 +1,5 @@
 import widgets/tooltips { Tooltips }
+import ./auntie { Auntie }
 import ./editor { Editor }
 import ./notebook { Notebook }
 import ./sketch
@@ -15,6 +16,7 @@ view Page() {
     </main>
     <aside class="desk">
       <Notebook/>
+      <Auntie/>
     </aside>
     <Tooltips/>
   </div>

@@ -1,5 +1,5 @@
 // The state of the night that's being played.
-import ./game { Game }
+import ./game { Advice, Game }
 import ./lineup { Lineup, Place }
 import ./nights { Night, deal }
 import ./stalls { total_crowd, total_draw }
@@ -37,3 +37,13 @@ pub fn try_switches() {
 }
 
 pub fn redraw(drawing: Wiring) { @game.redraw(drawing) }
+
+pub fn ask_auntie() -> Advice? {
+  advice = try @game.ask_auntie()
+  match advice {
+    :reread(lineup) | :remembers(lineup) => set_switches(lineup)
+    :looks_right => {}
+  }
+
+  advice
+}
