@@ -1,7 +1,12 @@
+import widgets/dialog { ConfirmDialog }
 import widgets/tooltips { Tooltips }
 import ./auntie { Auntie }
 import ./editor { Editor }
+import ./excavation { Excavation }
 import ./notebook { Notebook }
+import ./opening { Opening }
+import ./play
+import ./results { Results }
 import ./sketch
 import ./street { Street }
 import ./switchboard { Switchboard }
@@ -10,14 +15,20 @@ view Page() {
   <div class="market dark" on.keydown.escape={sketch.let_go()}>
     <main class="stage">
       <h1>"Blackout at the Night Market"</h1>
-      <Switchboard/>
+      if play.game.verdict is some(verdict) { <Results verdict={verdict}/> } else { <Switchboard/> }
       <Street/>
-      <section class="ground" aria-label="Under the street"><Editor/></section>
+      <section class="ground" aria-label="Under the street">
+        if play.game.is_over() { <Excavation/> } else { <Editor/> }
+      </section>
     </main>
     <aside class="desk">
       <Notebook/>
-      <Auntie/>
+      if not play.game.is_over() {
+        <Auntie/>
+        <Opening/>
+      }
     </aside>
+    <ConfirmDialog/>
     <Tooltips/>
   </div>
 }

@@ -47,3 +47,8 @@ pub fn ask_auntie() -> Advice? {
 
   advice
 }
+
+pub fn open_market() {
+  @game.open(@switches)
+  @is_fresh = true
+}

@@ -34,3 +34,9 @@ pub fn draw_monday(tab: BrowserTab) {
   set_fuse(tab, "Cord A", "7")
   set_fuse(tab, "Generator", "10")
 }
+
+pub fn open_with(tab: BrowserTab, wanted: [Str]) {
+  pick(tab, wanted)
+  tab.click("Open the market")
+  tab.click("Open up")
+}

@@ -15,12 +15,6 @@
   border-block: 2px solid #463b66;
 }
 
-.skyline { position: absolute; inset: 0; width: 100%; height: 100% }
-.block { fill: #211842 }
-.windows { stroke: #ffd58a; stroke-width: 8; opacity: .22 }
-.string { fill: none; stroke: #51467a }
-.bulb { filter: drop-shadow(0 0 4px #ffe3a8) }
-
 .stall {
   z-index: 1;
   flex: 1 1 0;

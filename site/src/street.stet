@@ -3,6 +3,7 @@ import icons { Icon }
 import ./booth { Booth, Light }
 import ./lineup { Place }
 import ./play
+import ./skyline { Skyline }
 import ./stalls { Stall }
 
 fn light_at(place: Place) -> Light {
@@ -20,7 +21,7 @@ table caption(light: Light) -> Str {
 
 pub view Street() {
   <section class="street" class.fresh={play.is_fresh} aria-label="The stalls">
-    <Skyline/>
+    <Skyline has_fireworks={play.game.verdict?.lanterns() == 3}/>
     for place, stall in play.stalls key stall.trade {
       <StallSwitch stall={stall} light={light_at(place)} on.flip={play.flip(place)}/>
     }
@@ -46,35 +47,4 @@ view StallSwitch(stall: Stall, light: Light, on.flip) {
     </span>
     <span class="rocker">{caption(light)}</span>
   </button>
-}
-
-// The remainders only make the roofs and windows look irregular.
-view Skyline() {
-  <svg
-    class="skyline"
-    viewBox="0 0 1200 260"
-    preserveAspectRatio="xMidYMin slice"
-    aria-hidden="true"
-  >
-    for block in 0..20 {
-      (x, top) = (block * 60, 60 + block * 47 % 90)
-      <rect class="block" x={x} y={top} width={52 + block * 7 % 16} height="260"/>
-      <path
-        class="windows"
-        d="M{x + 10 + block % 3 * 12} {top + 16}h6m{block % 2 * 12 - 18} 18h6m6 {18 + block % 4 * 9}h6"
-      />
-    }
-    for swag in 0..4 {
-      <path class="string" d="M{swag * 300} 4q150 56 300 0"/>
-      for bulb in 1..10 {
-        <circle
-          class="bulb"
-          cx={swag * 300 + bulb * 30}
-          cy={8.0 + 1.12 * F64(bulb * (10 - bulb))}
-          r="3.5"
-          fill="hsl({(swag * 9 + bulb) * 67 % 360} 100% 76%)"
-        />
-      }
-    }
-  </svg>
 }

@@ -10,10 +10,6 @@ fn headline() -> Text {
 }
 
 fn next_step() -> Str {
-  if play.game.is_over() {
-    return "The night is over, so flip any switches you like. It's free."
-  }
-
   if play.game.spares == 0 {
     return "No spares left. Finish your drawing, pick a lineup and open."
   }

@@ -1,0 +1,55 @@
+// The button that ends the night, and the question that it asks first.
+import icons { Icon }
+import widgets/dialog
+import ./play
+import ./sketch
+import ./words
+
+// This only warns of what the player could have seen for themselves.
+fn last_word() -> Text {
+  var text =
+    "You'll open with {words.names(play.stalls, play.switches)}, for {play.crowd} visitors."
+  if (play.seen?.blown else 0) > 0 {
+    text.add(" Your notebook says that this lineup blows a fuse!")
+  } else if not play.game.predicted(play.switches).is_empty() {
+    text.add(" Your drawing says that this lineup blows a fuse!")
+  }
+
+  misfits = play.game.notebook.count(trial => not play.game.explains(trial))
+  if misfits > 0 {
+    text.add(" Your drawing doesn't fit {misfits} of your trials.")
+  }
+
+  text + " This ends the night, and the real cords are dug up."
+}
+
+action ask_and_open() {
+  skip if running
+
+  sketch.let_go()
+  if await dialog.confirm(
+    "Open the market?",
+    detail: last_word(),
+    accept: "Open up",
+    decline: "Not yet",
+  ) {
+    play.open_market()
+    Window.focus("results")
+    Window.scroll("html", 0, 0)
+  }
+}
+
+pub view Opening() {
+  <section class="opening" aria-label="Opening time">
+    <p class="lineup">
+      if play.switches.is_empty() {
+        "Switch on your busiest lineup to open."
+      } else {
+        "This lineup brings " <b>"{play.crowd} visitors"</b>
+      }
+    </p>
+    <button disabled={play.switches.is_empty()} on.click={ask_and_open()}>
+      <Icon name={icons.store}/>"Open the market"
+    </button>
+  </section>
+}
