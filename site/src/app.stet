@@ -17,14 +17,14 @@ view Page() {
       <h1>"Blackout at the Night Market"</h1>
       if play.game.verdict is some(verdict) { <Results verdict={verdict}/> } else { <Switchboard/> }
       <Street/>
-      <section class="ground" aria-label="Under the street">
+      <section class="ground" key={play.sitting} aria-label="Under the street">
         if play.game.is_over() { <Excavation/> } else { <Editor/> }
       </section>
     </main>
     <aside class="desk">
       <Notebook/>
       if not play.game.is_over() {
-        <Auntie/>
+        <Auntie key={play.sitting}/>
         <Opening/>
       }
     </aside>

@@ -39,6 +39,13 @@ action ask_and_open() {
   }
 }
 
+// If another tab changes the game, the question no longer says what would be opened.
+task withdraw_question {
+  restart on play.sitting
+
+  ask_and_open.stop()
+}
+
 pub view Opening() {
   <section class="opening" aria-label="Opening time">
     <p class="lineup">

@@ -1,17 +1,27 @@
 // The state of the night that's being played.
+import storage
 import ./game { Advice, Game }
 import ./lineup { Lineup, Place }
-import ./nights { Night, deal }
+import ./nights { Night }
+import ./progress { Progress, Week }
 import ./stalls { total_crowd, total_draw }
 import ./wiring { Wiring }
 
-pub var night = Night.monday
-pub var game = Game(deal(:monday, 1), Night.monday.spares)
-pub var switches = Lineup {}
+live saved_week = storage.slot("night-market.week", Week {}, on.outside_change: catch_up())
+
+// This night as it was last saved or loaded.
+var progress = @saved_week.value.progress(:monday)
+
+pub var game = @progress.resumed()
+pub var switches = @progress.resumed_switches()
+
+// This goes up whenever the game is replaced, for whatever has to start over with it.
+pub var sitting = 0
 
 // Whether the power has only just come on, as opposed to being looked up in the notebook.
 pub var is_fresh = false
 
+pub live night = @progress.night
 pub live stalls = @game.market.stalls
 pub live load = total_draw(@stalls, @switches)
 pub live crowd = total_crowd(@stalls, @switches)
@@ -23,9 +33,30 @@ pub live seen = if @game.is_over() {
   @game.trial_of(@switches)?.seen
 }
 
+fn save() {
+  latest = @progress.updated(@game, @switches)
+  @progress = latest
+  @saved_week.change(it => it.keep(latest))
+}
+
+fn resume(saved: Progress) {
+  @progress = saved
+  @game = saved.resumed()
+  @switches = saved.resumed_switches()
+  @is_fresh = false
+  @sitting += 1
+}
+
+// Another tab has saved, perhaps in this same night.
+fn catch_up() {
+  saved = @saved_week.value.progress(@night)
+  if saved != @progress { resume(saved) }
+}
+
 pub fn set_switches(lineup: Lineup) {
   @switches = lineup
   @is_fresh = false
+  save()
 }
 
 pub fn flip(place: Place) { set_switches(@switches.toggled(place)) }
@@ -34,9 +65,13 @@ pub fn try_switches() {
   if not @game.can_try(@switches) { return }
   @game.record(@switches)
   @is_fresh = true
+  save()
 }
 
-pub fn redraw(drawing: Wiring) { @game.redraw(drawing) }
+pub fn redraw(drawing: Wiring) {
+  @game.redraw(drawing)
+  save()
+}
 
 pub fn ask_auntie() -> Advice? {
   advice = try @game.ask_auntie()
@@ -51,4 +86,5 @@ pub fn ask_auntie() -> Advice? {
 pub fn open_market() {
   @game.open(@switches)
   @is_fresh = true
+  save()
 }

@@ -14,6 +14,13 @@ pub live drawing = play.game.drawing
 pub live can_undo = @history.can_undo()
 pub live can_redo = @history.can_redo()
 
+task start_over {
+  restart on play.sitting
+
+  @history.clear()
+  @held = none
+}
+
 fn change(make_change: fn(edit Wiring)) {
   var next = copy @drawing
   make_change(edit next)
