@@ -3,6 +3,7 @@ import widgets/tooltips { Tooltips }
 import ./auntie { Auntie }
 import ./editor { Editor }
 import ./excavation { Excavation }
+import ./masthead { Masthead }
 import ./notebook { Notebook }
 import ./opening { Opening }
 import ./play
@@ -14,7 +15,7 @@ import ./switchboard { Switchboard }
 view Page() {
   <div class="market dark" on.keydown.escape={sketch.let_go()}>
     <main class="stage">
-      <h1>"Blackout at the Night Market"</h1>
+      <Masthead/>
       if play.game.verdict is some(verdict) { <Results verdict={verdict}/> } else { <Switchboard/> }
       <Street/>
       <section class="ground" key={play.sitting} aria-label="Under the street">

@@ -8,9 +8,10 @@ import ./stalls { total_crowd, total_draw }
 import ./wiring { Wiring }
 
 live saved_week = storage.slot("night-market.week", Week {}, on.outside_change: catch_up())
+live last_night = storage.slot("night-market.night", Night.monday)
 
 // This night as it was last saved or loaded.
-var progress = @saved_week.value.progress(:monday)
+var progress = @saved_week.value.progress(@last_night.value)
 
 pub var game = @progress.resumed()
 pub var switches = @progress.resumed_switches()
@@ -51,6 +52,19 @@ fn resume(saved: Progress) {
 fn catch_up() {
   saved = @saved_week.value.progress(@night)
   if saved != @progress { resume(saved) }
+}
+
+pub fn best_on(other: Night) -> Int { @saved_week.value.progress(other).best }
+
+pub fn go_to(chosen: Night) {
+  if chosen == @night { return }
+  resume(@saved_week.value.progress(chosen))
+  @last_night.set(chosen)
+}
+
+pub fn deal_again() {
+  resume(Progress { night: @night, number: @progress.number +% 1, best: @progress.best })
+  save()
 }
 
 pub fn set_switches(lineup: Lineup) {

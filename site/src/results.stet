@@ -12,12 +12,14 @@ table cheer(lanterns: Int) -> Str {
   else => "Lights out."
 }
 
-// `children` are the buttons for what to play next.
-pub view Results(verdict: Verdict, children: view()) {
+pub view Results(verdict: Verdict) {
   <section class="results" id="results" tabindex="-1" aria-label="Results">
     <div class="top">
       <h2 class="score">"{cheer(verdict.lanterns())} {verdict.lanterns()} of 3 lanterns."</h2>
-      children()
+      <button on.click={play.deal_again()}>"Another {play.night.label}"</button>
+      if play.night.next() is some(next) {
+        <button class="primary" on.click={play.go_to(next)}>"On to {next.label}"</button>
+      }
     </div>
     <ul>
       <WiringPrize mistake={verdict.mistake}/>

@@ -1,0 +1,37 @@
+import test_tabs { BrowserTab, css, open_tab }
+import ./player { move_plug, open_with, set_fuse, try_out }
+
+with test_tabs
+
+// Saturday's first market, after a few trials and with its wiring drawn.
+fn solved_saturday(width: Int) -> BrowserTab {
+  tab = open_tab("/")
+  tab.resize(width, 800)
+  tab.click("Monday: choose a night")
+  tab.click("Saturday, 0 of 3 lanterns")
+  try_out(tab, ["Ices", "Arcade", "Karaoke", "Goldfish", "Grill"])
+  try_out(tab, ["Popcorn", "Ices", "Goldfish", "Grill"])
+  try_out(tab, ["Popcorn", "Ices", "Karaoke", "Goldfish", "Grill"])
+  for (cord, amps) in [("Cord A", "19"), ("Cord B", "11"), ("Cord C", "11"), ("Cord D", "12")] {
+    tab.click("Add a cord")
+    set_fuse(tab, cord, amps)
+  }
+
+  for owner in ["Cord B", "Cord C"] { move_plug(tab, owner, "Cord A") }
+  for owner in ["Grill", "Boba", "Noodles"] { move_plug(tab, owner, "Cord B") }
+  for owner in ["Popcorn", "Ices", "Arcade"] { move_plug(tab, owner, "Cord C") }
+  for owner in ["Karaoke", "Goldfish"] { move_plug(tab, owner, "Cord D") }
+  set_fuse(tab, "Generator", "24")
+  tab
+}
+
+test "the largest market can be won, and fits a phone" {
+  set_time_limit(120s)
+  tab = solved_saturday(390)
+  expect tab.texts(css(".blew")) == ["1", "0", "2"]
+  expect tab.texts(css(".spares-left")) == ["13 spare fuses"]
+  expect not tab.overflows_horizontally(css("html"))
+  open_with(tab, ["Popcorn", "Boba", "Ices", "Karaoke"])
+  expect tab.texts(css(".score")) == ["A perfect night! 3 of 3 lanterns."]
+  expect not tab.overflows_horizontally(css("html"))
+}

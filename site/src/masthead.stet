@@ -1,0 +1,63 @@
+// The title, and the menu of nights.
+import icons { Icon }
+import widgets/dialog
+import widgets/menus
+import ./nights { Night }
+import ./play
+import ./results { Lantern }
+
+action ask_and_deal() {
+  skip if running
+
+  is_under_way =
+    not play.game.is_over() and (play.game.notebook.size > 0 or play.game.drawing.cords.size > 0)
+  if is_under_way {
+    detail = "This market's notebook and drawing will be thrown away."
+    if not await dialog.confirm(
+      "Leave this market?",
+      detail: detail,
+      accept: "Leave it",
+      is_destructive: true,
+    ) {
+      return
+    }
+  }
+
+  play.deal_again()
+}
+
+pub view Masthead() {
+  <header class="masthead">
+    <h1>
+      <span class="neon">"Black"<span class="faulty">"o"</span>"ut"</span>
+      <span class="rest">" at the Night Market"</span>
+    </h1>
+    <menus.Menu aria-label="{play.night.label}: choose a night">
+      view label() {
+        <Icon name={icons.moon_star}/>{play.night.label}<Icon name={icons.chevron_down}/>
+      }
+      for night in Night.all { <NightItem night={night}/> }
+      <menus.MenuItem on.click={ask_and_deal()}>
+        <Icon name={icons.shuffle}/>"Deal a new market"
+      </menus.MenuItem>
+    </menus.Menu>
+  </header>
+}
+
+view NightItem(night: Night) {
+  live best = play.best_on(night)
+
+  <menus.RadioItem
+    checked={night == play.night}
+    aria-label="{night.label}, {@best} of 3 lanterns"
+    on.click={play.go_to(night)}
+  >
+    <span class="night">
+      {night.label}
+      <small>"{night.stalls} stalls, {night.cords.with_noun("cord", "cords")}"</small>
+    </span>
+    <span class="won">
+      for at in 0..3 { <Lantern is_lit={at < @best}/> }
+    </span>
+  </menus.RadioItem>
+}

@@ -1,0 +1,43 @@
+import test_tabs { css, open_tab }
+import ./player { draw_monday, open_with, try_out }
+
+with test_tabs
+
+test "each night keeps its own game, and Undo doesn't cross between them" {
+  tab = open_tab("/")
+  try_out(tab, ["Ices"])
+  tab.click("Add a cord")
+  tab.click("Monday: choose a night")
+  tab.click("Saturday, 0 of 3 lanterns")
+  expect tab.is_disabled("Undo") and tab.count(css(".amps")) == 0
+  tab.reload()
+  expect tab.count(css(".stall")) == 8 and tab.texts(css(".spares-left")) == ["16 spare fuses"]
+  tab.click("Saturday: choose a night")
+  tab.click("Monday, 0 of 3 lanterns")
+  expect tab.texts(css(".amps")) == ["6"] and tab.count(css(".box")) == 2
+}
+
+test "a night's best score outlasts a worse market" {
+  tab = open_tab("/")
+  draw_monday(tab)
+  open_with(tab, ["Ices", "Popcorn"])
+  tab.click("Another Monday")
+  names = tab.texts(css(".stall .name"))
+  expect names != ["Noodles", "Ices", "Popcorn", "Arcade"]
+  open_with(tab, [names[0]])
+  expect tab.texts(css(".score")) == ["A rough night. 1 of 3 lanterns."]
+  tab.click("On to Tuesday")
+  tab.click("Tuesday: choose a night")
+  expect tab.is_visible("Monday, 3 of 3 lanterns")
+}
+
+test "a game that's under way isn't thrown out without asking" {
+  tab = open_tab("/")
+  try_out(tab, ["Ices"])
+  for (answer, trials) in [("Cancel", 1), ("Leave it", 0)] {
+    tab.click("Monday: choose a night")
+    tab.click("Deal a new market")
+    tab.click(answer)
+    expect tab.count(css(".amps")) == trials
+  }
+}
