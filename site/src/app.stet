@@ -3,17 +3,17 @@ import widgets/tooltips { Tooltips }
 import ./auntie { Auntie }
 import ./editor { Editor }
 import ./excavation { Excavation }
+import ./keys
 import ./masthead { Masthead }
 import ./notebook { Notebook }
 import ./opening { Opening }
 import ./play
 import ./results { Results }
-import ./sketch
 import ./street { Street }
 import ./switchboard { Switchboard }
 
 view Page() {
-  <div class="market dark" on.keydown.escape={sketch.let_go()}>
+  <div class="market dark" on.keydown={keys.press(event)}>
     <main class="stage">
       <Masthead/>
       if play.game.verdict is some(verdict) { <Results verdict={verdict}/> } else { <Switchboard/> }

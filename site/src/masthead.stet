@@ -2,6 +2,7 @@
 import icons { Icon }
 import widgets/dialog
 import widgets/menus
+import ./help { Help }
 import ./nights { Night }
 import ./play
 import ./results { Lantern }
@@ -27,6 +28,8 @@ action ask_and_deal() {
 }
 
 pub view Masthead() {
+  var shows_help = false
+
   <header class="masthead">
     <h1>
       <span class="neon">"Black"<span class="faulty">"o"</span>"ut"</span>
@@ -41,7 +44,16 @@ pub view Masthead() {
         <Icon name={icons.shuffle}/>"Deal a new market"
       </menus.MenuItem>
     </menus.Menu>
+    <button
+      class="ghost icon"
+      aria-label="How to play"
+      data-tip="How to play"
+      on.click={@shows_help = true}
+    >
+      <Icon name={icons.circle_question_mark}/>
+    </button>
   </header>
+  if @shows_help { <Help on.close={@shows_help = false}/> }
 }
 
 view NightItem(night: Night) {

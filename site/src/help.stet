@@ -1,0 +1,52 @@
+// The rules in full.
+import widgets/dialog { Dialog }
+import widgets/shortcuts
+import ./keys
+
+pub view Help(on.close) {
+  <Dialog class="help" aria-label="How to play" on.close={on.close()}>
+    <h2 tabindex="-1" autofocus>"How to play"</h2>
+    <p>
+      "Each stall is plugged into the generator or into a buried cord, and cords can be plugged into other cords. The generator and each cord have one fuse."
+    </p>
+    <h3>"Fuses"</h3>
+    <ul>
+      <li>
+        "A fuse blows only when its load is "
+        <b>"more than"</b>
+        " its rating, so a 7 A fuse carries 7 A."
+      </li>
+      <li>
+        "Fuses are checked "
+        <b>"farthest from the generator first"</b>
+        ". One that blows takes its stalls off the load, which can save those behind it."
+      </li>
+      <li>
+        "Each blown fuse takes a spare. When they're gone, the trials are over, but you can still draw and open."
+      </li>
+    </ul>
+    <h3>"Three lanterns to win"</h3>
+    <ul>
+      <li>
+        "A drawing that gives the "
+        <b>"same blackouts"</b>
+        " as the real wiring, for every lineup. It needn't look the same."
+      </li>
+      <li>"An opening lineup that " <b>"stays lit"</b> "."</li>
+      <li>"One that also brings the " <b>"most visitors"</b> " that the real wiring allows."</li>
+    </ul>
+    <h3>"Tricks of the trade"</h3>
+    <ul>
+      <li>
+        "Creep up an amp at a time. It's free until something blows, and then you know the limit."
+      </li>
+      <li>"Switch on a bystander too. If it stays lit, it isn't behind the fuse that blew."</li>
+      <li>"Press a row of the notebook to see what your drawing makes of that trial."</li>
+    </ul>
+    <details>
+      <summary>"Keys"</summary>
+      <shortcuts.Sheet commands={keys.commands}/>
+    </details>
+    <footer><button class="primary" on.click={on.close()}>"Got it"</button></footer>
+  </Dialog>
+}
