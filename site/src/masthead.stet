@@ -1,4 +1,4 @@
-// The title, and the menu of nights.
+// The title, the menu of nights, and the buttons for sound and help.
 import icons { Icon }
 import widgets/dialog
 import widgets/menus
@@ -6,6 +6,7 @@ import ./help { Help }
 import ./nights { Night }
 import ./play
 import ./results { Lantern }
+import ./sound
 
 action ask_and_deal() {
   skip if running
@@ -44,6 +45,15 @@ pub view Masthead() {
         <Icon name={icons.shuffle}/>"Deal a new market"
       </menus.MenuItem>
     </menus.Menu>
+    <button
+      class="ghost icon"
+      aria-label="Sound"
+      data-tip="Sound"
+      aria-pressed={sound.is_on}
+      on.click={sound.toggle()}
+    >
+      <Icon name={if sound.is_on { icons.volume_2 } else { icons.volume_x }}/>
+    </button>
     <button
       class="ghost icon"
       aria-label="How to play"

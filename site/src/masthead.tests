@@ -41,3 +41,11 @@ test "a game that's under way isn't thrown out without asking" {
     expect tab.count(css(".amps")) == trials
   }
 }
+
+test "the sound stays off once it's been turned off" {
+  tab = open_tab("/")
+  expect tab.attribute("Sound", "aria-pressed") == "true"
+  tab.click("Sound")
+  tab.reload()
+  expect tab.attribute("Sound", "aria-pressed") == "false"
+}

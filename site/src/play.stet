@@ -4,6 +4,7 @@ import ./game { Advice, Game }
 import ./lineup { Lineup, Place }
 import ./nights { Night }
 import ./progress { Progress, Week }
+import ./sound
 import ./stalls { total_crowd, total_draw }
 import ./wiring { Wiring }
 
@@ -73,13 +74,22 @@ pub fn set_switches(lineup: Lineup) {
   save()
 }
 
-pub fn flip(place: Place) { set_switches(@switches.toggled(place)) }
+pub fn flip(place: Place) {
+  set_switches(@switches.toggled(place))
+  sound.click()
+}
+
+fn power_on() {
+  @is_fresh = true
+  save()
+  blown = @seen?.blown else 0
+  if blown > 0 { sound.blow(blown) } else { sound.chime(@switches.places()) }
+}
 
 pub fn try_switches() {
   if not @game.can_try(@switches) { return }
   @game.record(@switches)
-  @is_fresh = true
-  save()
+  power_on()
 }
 
 pub fn redraw(drawing: Wiring) {
@@ -99,6 +109,5 @@ pub fn ask_auntie() -> Advice? {
 
 pub fn open_market() {
   @game.open(@switches)
-  @is_fresh = true
-  save()
+  power_on()
 }
