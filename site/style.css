@@ -14,12 +14,30 @@
 }
 
 body, .market { background: var(--night); color: var(--moonlight) }
+
+/* The look's grays are tinted to match the sky. */
+.market { --popover: #1c1740; --card: #1c1740; --muted: #241e50; --secondary: #322a68; --accent: #40377f }
+
 p, h1, h2, h3 { margin: 0 }
 
 button.primary { background: var(--amber); color: #2b1700; font-weight: 700 }
 
 /* The strip under a diagram. */
-.toolbar { display: flex; flex-wrap: wrap; align-items: center; justify-content: end; gap: 4px 6px; margin-top: auto; padding: 8px }
+.toolbar {
+  position: sticky;
+  bottom: 0;
+  z-index: 5;
+  border-radius: 10px 10px 0 0;
+  background: #170f15e6;
+  display: flex;
+  flex-wrap: wrap;
+  align-items: center;
+  justify-content: end;
+  gap: 4px 6px;
+  margin-top: auto;
+  padding: 8px;
+}
+
 .toolbar .caption { flex: 1 1 340px; color: #cdb9b9; font-size: .875rem; line-height: 1.3 }
 .toolbar h2 { color: var(--moonlight); font-size: 1rem }
 

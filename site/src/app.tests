@@ -35,3 +35,12 @@ test "the largest market can be won, and fits a phone" {
   expect tab.texts(css(".score")) == ["A perfect night! 3 of 3 lanterns."]
   expect not tab.overflows_horizontally(css("html"))
 }
+
+test "a small laptop shows the stalls, the generator and Add a cord all at once" {
+  tab = open_tab("/")
+  tab.resize(1366, 680)
+  tab.click("Add a cord")
+  generator = tab.bounding_box(css(".box.outlet-generator"))
+  expect generator.y + generator.height <= tab.bounding_box(css(".toolbar")).y
+  expect tab.bounding_box(css("h1")).y >= 0.0 and tab.bounding_box("Add a cord").y < 650.0
+}

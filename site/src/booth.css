@@ -1,6 +1,6 @@
 .booth {
-  --canvas: hsl(var(--hue) 34% 33%);
-  --pale: #6d6485;
+  --canvas: hsl(var(--hue) 42% 38%);
+  --pale: #857b9c;
   --front: hsl(var(--hue) 24% 21%);
   --inside: #2a2140;
   --neon: hsl(var(--hue) 40% 58%);
@@ -14,7 +14,7 @@
   --canvas: hsl(var(--hue) 55% 46%);
   --pale: #bfb2c2;
   --front: hsl(var(--hue) 38% 30%);
-  --inside: #5d4560;
+  --inside: #7d5a66;
   --neon: hsl(var(--hue) 85% 74%);
   --lamp: #a63f48;
 }
@@ -51,7 +51,7 @@
 .ledge { fill: color-mix(in srgb, var(--inside) 45%, #40241c) }
 .paper-lamp { fill: var(--lamp) }
 
-.shutter { fill: #393254; transform-origin: 0 72px; scale: 1 0 }
+.shutter { fill: #453d66; stroke: #2c2647; transform-origin: 0 72px; scale: 1 0 }
 .is-off .shutter { scale: 1 1 }
 
 .spill { fill: #ffc66b; opacity: 0 }

@@ -63,7 +63,7 @@ view Keeper(trade: Trade) {
 view Counter() {
   <path class="steam" d="M27 112q-3-4 0-7t0-7M33 112q3-4 0-7t0-7"/>
   <path class="canvas" d="M21 115h18a9 9 0 0 1-18 0zM82 111h8l-1 13h-6zM92 114h8l-1 10h-6z"/>
-  <rect class="shutter" x="15" y="72" width="90" height="53"/>
+  <path class="shutter" d="M15 72h90v53H15zm0 16h90m-90 9h90m-90 9h90m-90 9h90"/>
   <rect class="front" x="11" y="127" width="98" height="32"/>
   <path class="canvas pale" d="M11 129l7 8 7-8 7 8 7-8 7 8 7-8 7 8 7-8 7 8 7-8 7 8 7-8 7 8 7-8z"/>
   <rect class="ledge" x="7" y="123" width="106" height="6" rx="2"/>

@@ -11,6 +11,7 @@
 
 .box {
   position: absolute;
+  z-index: 1;
   display: grid;
   align-content: center;
   gap: 2px;

@@ -1,7 +1,7 @@
 // A wiring as it lies under the street, showing what it would do with the switches as they are.
 import icons { Icon }
 import ./fuses { Check, power_up }
-import ./layout { Wire, arrange, box_height, curve }
+import ./layout { Wire, arrange, box_height }
 import ./lineup { Lineup }
 import ./play
 import ./wiring { Outlet, Wiring }
@@ -18,7 +18,7 @@ pub view Diagram(
   <div
     class="diagram"
     style.min-height="{@plan.height}px"
-    style.max-height="{@plan.height * 1.35}px"
+    style.max-height="{@plan.height * 2.4}px"
   >
     <svg
       class="wires"
@@ -41,7 +41,7 @@ pub view Diagram(
         check={@outcome.checks[turn]}
         style.left="{spot.top.x}%"
         style.top="{@plan.percent(spot.top.y)}%"
-        style.height="{@plan.percent(box_height)}%"
+        style.height="{box_height}px"
       >
         fuse(spot.outlet)
       </OutletBox>
@@ -59,9 +59,9 @@ view Cable(wire: Wire, serves: Lineup, dark: Lineup) {
     class.live={@is_live}
     class.dead={not @is_live and not serves.is_empty()}
   >
-    <path class="shadow" d={curve(wire.from, wire.to)}/>
-    <path class="sheath" d={curve(wire.from, wire.to)}/>
-    <path class="current" d={curve(wire.from, wire.to)}/>
+    <path class="shadow" d={wire.path_to(wire.to)}/>
+    <path class="sheath" d={wire.path_to(wire.to)}/>
+    <path class="current" d={wire.path_to(wire.to)}/>
   </g>
 }
 

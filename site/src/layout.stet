@@ -4,6 +4,8 @@
 import ./wiring { Outlet, Plug, Wiring }
 
 pub const box_height = 58.0
+const row_height = 96.0
+const headroom = 66.0
 
 // A box is at most a quarter of the street wide, so it takes two of these columns.
 const column_width = 12.5
@@ -22,8 +24,7 @@ pub fn Layout.percent(self, pixels: F64) -> F64 { pixels * 100.0 / @height }
 
 pub fn arrange(wiring: Wiring) -> Layout {
   depth = wiring.distance(wiring.farthest_first()[0])
-  floor = 66.0 + 100.0 * F64(max(depth, 2))
-  row_height = if depth == 1 { 140.0 } else { 100.0 }
+  floor = headroom + row_height * F64(max(depth, 1))
 
   var spots: List<Spot> = [Spot { outlet: :generator, top: Point { x: 50.0, y: floor } }]
   for row in 1..=depth {
@@ -92,13 +93,19 @@ fn start_of(wiring: Wiring, plug: Plug, spots: [Spot]) -> Point {
     :stall(place) => under_stall(wiring, place)
     :cord(cord) => {
       own = spots.first_where(spot => spot.outlet == cord) else panic("every cord has a spot")
-      Point { ..own.top, y: own.top.y + box_height }
+      own.top
     }
   }
 }
 
-// An SVG path that leaves and arrives straight down.
-pub fn curve(from: Point, to: Point) -> Text {
+// A cord's wire runs down behind its box, so it leaves from the bottom however far it's stretched.
+pub fn Wire.path_to(self, end: Point) -> Text {
+  drop = if @plug is :cord(_) { box_height } else { 0.0 }
+  "M{@from.x.to_fixed(1)} {@from.y.to_fixed(0)} {curve(Point { ..@from, y: @from.y + drop }, end)}"
+}
+
+// Part of an SVG path that leaves and arrives straight down.
+fn curve(from: Point, to: Point) -> Text {
   (left, right, bend) = (from.x.to_fixed(1), to.x.to_fixed(1), ((from.y + to.y) / 2.0).to_fixed(0))
-  "M{left} {from.y.to_fixed(0)} C{left} {bend} {right} {bend} {right} {to.y.to_fixed(0)}"
+  "L{left} {from.y.to_fixed(0)} C{left} {bend} {right} {bend} {right} {to.y.to_fixed(0)}"
 }

@@ -1,6 +1,7 @@
 // The title, the menu of nights, and the buttons for sound and help.
 import icons { Icon }
 import widgets/dialog
+import widgets/floating
 import widgets/menus
 import ./help { Help }
 import ./nights { Night }
@@ -36,7 +37,10 @@ pub view Masthead() {
       <span class="neon">"Black"<span class="faulty">"o"</span>"ut"</span>
       <span class="rest">" at the Night Market"</span>
     </h1>
-    <menus.Menu aria-label="{play.night.label}: choose a night">
+    <menus.Menu
+      aria-label="{play.night.label}: choose a night"
+      placement={floating.Placement { align: :end }}
+    >
       view label() {
         <Icon name={icons.moon_star}/>{play.night.label}<Icon name={icons.chevron_down}/>
       }
@@ -74,12 +78,12 @@ view NightItem(night: Night) {
     aria-label="{night.label}, {@best} of 3 lanterns"
     on.click={play.go_to(night)}
   >
+    <span class="won">
+      for at in 0..3 { <Lantern is_lit={at < @best}/> }
+    </span>
     <span class="night">
       {night.label}
       <small>"{night.stalls} stalls, {night.cords.with_noun("cord", "cords")}"</small>
-    </span>
-    <span class="won">
-      for at in 0..3 { <Lantern is_lit={at < @best}/> }
     </span>
   </menus.RadioItem>
 }

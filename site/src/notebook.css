@@ -27,7 +27,7 @@ th:nth-child(2) { text-align: left }
 th button { display: inline; padding-block: 6px; white-space: nowrap }
 [aria-sort="ascending"] button::after { content: "↑" }
 [aria-sort="descending"] button::after { content: "↓" }
-.current { background: #ffe09a }
+.current { background: white; box-shadow: inset 3px 0 #e59a12 }
 
 .turn { color: var(--muted-foreground) }
 .tip { padding: 1px 4px; border-radius: 8px; background: #5d3a9b; color: white }
@@ -37,7 +37,7 @@ th button { display: inline; padding-block: 6px; white-space: nowrap }
 .fit.wrong { color: #b9301b }
 
 .lamps { display: flex; gap: 2px; width: 100%; padding: 4px 0; background: none }
-.lamp { display: grid; place-content: center; flex: 1; width: 20px; max-width: 30px; height: 26px; border-radius: 6px; background: radial-gradient(circle 2px, #c5b493 95%, transparent) }
+.lamp { display: grid; place-content: center; flex: 1; width: 20px; max-width: 30px; height: 26px; border-radius: 6px; background: #efe3ca }
 .lamp :global(svg) { width: 16px; height: 16px }
 .lamp.on { background: hsl(var(--hue) 90% 76%); color: hsl(var(--hue) 80% 16%) }
 .lamp.out { background: #17112b; color: #cfc6ec }

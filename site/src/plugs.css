@@ -1,5 +1,4 @@
 .plugs, .slack { position: absolute; inset: 0; width: 100%; height: 100%; overflow: visible; pointer-events: none }
-.slack { z-index: 2 }
 .slack path { fill: none; stroke: white; stroke-width: 4; stroke-linecap: round; vector-effect: non-scaling-stroke }
 
 .plug, .socket { position: absolute; display: grid; place-content: center; padding: 0; pointer-events: auto }
@@ -26,7 +25,7 @@
 .plug[aria-pressed="true"] { z-index: 4; background: white; box-shadow: 0 0 16px white; scale: 1.2; transition: none }
 
 .socket {
-  z-index: 1;
+  z-index: 2;
   width: min(24%, 148px);
   border: 2px dashed white;
   border-radius: 14px;

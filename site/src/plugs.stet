@@ -3,7 +3,7 @@
 import icons { Icon }
 import page
 import extra/sortable/dragging
-import ./layout { Point, arrange, box_height, curve }
+import ./layout { Point, arrange, box_height }
 import ./play
 import ./sketch
 import ./wiring { Outlet, Plug }
@@ -74,14 +74,15 @@ pub view Plugs() {
     for wire in @plan.wires {
       is_held = sketch.held == wire.plug
       spot = if is_held { @hand else wire.from } else { wire.from }
-      if is_held {
+      is_dragged = is_held and @hand is not none
+      if is_dragged {
         <svg
           class="slack"
           viewBox="0 0 100 {@plan.height}"
           preserveAspectRatio="none"
           aria-hidden="true"
         >
-          <path d={curve(wire.from, spot)}/>
+          <path d={wire.path_to(spot)}/>
         </svg>
       }
       <button
@@ -90,6 +91,7 @@ pub view Plugs() {
         aria-pressed={is_held}
         style.left="{spot.x}%"
         style.top="{@plan.percent(spot.y)}%"
+        style.margin-top="{if wire.plug is :cord(_) and not is_dragged { box_height } else { 0.0 }}px"
         on.pointerdown={
           @was_dragged = false
           @drag.begin(wire.plug, event.handle, on_handle: true)
@@ -111,7 +113,7 @@ view Sockets() {
         class="plain socket outlet-{spot.outlet.name}"
         style.left="{spot.top.x}%"
         style.top="{@plan.percent(spot.top.y)}%"
-        style.height="{@plan.percent(box_height)}%"
+        style.height="{box_height}px"
         on.click={plug_by_press(spot.outlet)}
       >
         "Plug into {spot.outlet.label}"
