@@ -1,3 +1,4 @@
+small { color: var(--amber); font-size: .875rem; font-weight: 400 }
 .add { border: 1px solid #56d8ef; background: #14303a; color: #c9f5ff }
 
 .stepper { display: flex; align-items: center; justify-content: center; gap: 3px }

@@ -10,7 +10,7 @@ import ./words
 fn guidance() -> Text {
   if sketch.held is not none { return "Now choose the box that it goes into." }
   if sketch.drawing.cords.size == 0 {
-    return "Hidden down here: {play.night.cords.with_noun("cord", "cords")}, and a fuse in the generator."
+    return "When some stalls go dark together, add a cord for them."
   }
 
   if sketch.drawing.cords.any((cord, _) => sketch.drawing.plugs_in(cord).is_empty()) {
@@ -29,7 +29,13 @@ pub view Editor() {
     <Plugs/>
   </Diagram>
   <div class="toolbar">
-    <div class="caption"><h2>"Your drawing"</h2><p class="guidance">{guidance()}</p></div>
+    <div class="caption">
+      <h2>
+        "Your drawing"
+        <small>" · {play.night.cords.with_noun("cord is", "cords are")} buried here"</small>
+      </h2>
+      <p class="guidance">{guidance()}</p>
+    </div>
     <button
       class="ghost icon"
       aria-label="Undo"

@@ -26,7 +26,12 @@ pub Progress is Json
 pub Week is Json
 
 pub fn Week.progress(self, night: Night) -> Progress {
-  @nights.first_where(saved => saved.night == night) else Progress { night }
+  @nights.first_where(saved => saved.night == night) else first_visit(night)
+}
+
+// A newcomer finds two stalls switched on, so that their first press lights up the street.
+fn first_visit(night: Night) -> Progress {
+  Progress { night, switches: Lineup.first(if night == :monday { 2 } else { 0 }) }
 }
 
 pub fn Week.keep(edit self, progress: Progress) {

@@ -3,11 +3,13 @@ import ./player { pick, try_out }
 
 with test_tabs
 
-test "each stall shows its draw and its crowd, and nothing can be tried until one is on" {
+test "each stall shows its draw and its crowd, and nothing can be tried unless one is on" {
   tab = open_tab("/")
   expect tab.texts(css(".stall .name")) == ["Noodles", "Ices", "Popcorn", "Arcade"]
   expect tab.texts(css(".stall .draw")) == ["2 A", "6 A", "3 A", "4 A"]
   expect tab.texts(css(".stall .crowd")) == ["2 visitors", "8 visitors", "5 visitors", "3 visitors"]
+  expect tab.is_enabled("Power on")
+  pick(tab, [])
   expect tab.is_disabled("Power on")
 }
 

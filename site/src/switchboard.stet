@@ -14,6 +14,10 @@ fn next_step() -> Str {
     return "No spares left. Finish your drawing, pick a lineup and open."
   }
 
+  if play.game.notebook.is_empty() {
+    return "Press stalls to switch them, and blow fuses on purpose to learn how they're wired."
+  }
+
   seen = play.seen else return "A lineup that holds is free. Each fuse that blows takes a spare."
   if not play.is_fresh { return "That lineup is already in your notebook." }
   if seen.blown == 0 { return "That cost nothing. Can it take more?" }
