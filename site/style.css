@@ -28,7 +28,7 @@ button.primary { background: var(--amber); color: #2b1700; font-weight: 700 }
   bottom: 0;
   z-index: 5;
   border-radius: 10px 10px 0 0;
-  background: #170f15e6;
+  background: #170f15;
   display: flex;
   flex-wrap: wrap;
   align-items: center;
@@ -57,6 +57,8 @@ button.primary { background: var(--amber); color: #2b1700; font-weight: 700 }
 .outlet-b { --cord: #ff8cc6 }
 .outlet-c { --cord: #a0e562 }
 .outlet-d { --cord: #b9a1ff }
+
+@media (max-width: 640px) { .toolbar { position: static; background: none } }
 
 @media (prefers-reduced-motion: reduce) {
   *, ::before, ::after { animation: none !important; transition: none !important }

@@ -59,7 +59,7 @@ test "a plug that's dragged goes into the box where it's dropped, or else back" 
   expect tab.is_visible("Ices plug, in Generator") and tab.count(css(".socket")) == 0
 }
 
-test "Escape ends a drag and changes nothing" {
+test "a dragged plug follows the pointer to a box, and Escape puts it back" {
   tab = open_tab("/")
   tab.resize(1280, 900)
   tab.click("Add a cord")
@@ -67,6 +67,8 @@ test "Escape ends a drag and changes nothing" {
   tab.pointer_down()
   tab.point_at(css(".box.outlet-a"), 40, 20)
   expect tab.count(css(".socket")) == 2
+  expect tab.bounding_box("Plug into Cord A") == tab.bounding_box(css(".box.outlet-a"))
+  expect tab.bounding_box(plug_of("Noodles")).overlaps(tab.bounding_box(css(".box.outlet-a")))
   tab.press("escape")
   tab.pointer_up()
   expect tab.is_visible("Noodles plug, in Generator") and tab.count(css(".socket")) == 0

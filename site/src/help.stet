@@ -19,7 +19,7 @@ pub view Help(on.close) {
       <li>
         "Fuses are checked "
         <b>"farthest from the generator first"</b>
-        ". One that blows takes its stalls off the load, which can save those behind it."
+        ". One that blows takes its stalls off the load, which can save those nearer the generator."
       </li>
       <li>
         "Each blown fuse takes a spare. When they're gone, the trials are over, but you can still draw and open."
@@ -40,7 +40,9 @@ pub view Help(on.close) {
       <li>
         "Creep up an amp at a time. It's free until something blows, and then you know the limit."
       </li>
-      <li>"Switch on a bystander too. If it stays lit, it isn't behind the fuse that blew."</li>
+      <li>
+        "Switch on a bystander too. If it stays lit, it doesn't draw through the fuse that blew."
+      </li>
       <li>"Press a row of the notebook to see what your drawing makes of that trial."</li>
     </ul>
     <details>

@@ -101,7 +101,8 @@ fn start_of(wiring: Wiring, plug: Plug, spots: [Spot]) -> Point {
 // A cord's wire runs down behind its box, so it leaves from the bottom however far it's stretched.
 pub fn Wire.path_to(self, end: Point) -> Text {
   drop = if @plug is :cord(_) { box_height } else { 0.0 }
-  "M{@from.x.to_fixed(1)} {@from.y.to_fixed(0)} {curve(Point { ..@from, y: @from.y + drop }, end)}"
+  start = @from.y + drop / 4.0
+  "M{@from.x.to_fixed(1)} {start.to_fixed(0)} {curve(Point { ..@from, y: @from.y + drop }, end)}"
 }
 
 // Part of an SVG path that leaves and arrives straight down.

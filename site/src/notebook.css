@@ -27,6 +27,7 @@ th:nth-child(2) { text-align: left }
 th button { display: inline; padding-block: 6px; white-space: nowrap }
 [aria-sort="ascending"] button::after { content: "↑" }
 [aria-sort="descending"] button::after { content: "↓" }
+tr { position: relative }
 .current { background: white; box-shadow: inset 3px 0 #e59a12 }
 
 .turn { color: var(--muted-foreground) }
@@ -36,7 +37,9 @@ th button { display: inline; padding-block: 6px; white-space: nowrap }
 .fit { display: flex; justify-content: center; color: #16733f; font-size: 17px }
 .fit.wrong { color: #b9301b }
 
-.lamps { display: flex; gap: 2px; width: 100%; padding: 4px 0; background: none }
+.lamps { position: static; display: flex; gap: 2px; width: 100%; padding: 4px 0; background: none }
+/* The button reaches across its whole row. */
+.lamps::after { content: ""; position: absolute; inset: 0 }
 .lamp { display: grid; place-content: center; flex: 1; width: 20px; max-width: 30px; height: 26px; border-radius: 6px; background: #efe3ca }
 .lamp :global(svg) { width: 16px; height: 16px }
 .lamp.on { background: hsl(var(--hue) 90% 76%); color: hsl(var(--hue) 80% 16%) }

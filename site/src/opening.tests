@@ -10,7 +10,7 @@ test "a drawing with another rating but the same blackouts wins, with the busies
   open_with(tab, ["Ices", "Popcorn"])
   expect tab.texts(css(".score")) == ["A perfect night! 3 of 3 lanterns."]
   expect tab.is_visible("These cords can't serve more than 13 visitors.")
-  expect tab.count(css(".prize .lantern.lit")) == 3
+  expect tab.count(css(".prize .lantern.lit")) == 3 and tab.count(css(".fireworks")) == 1
   expect tab.texts(css(".box .rating")) == ["10 A fuse", "7 A fuse"]
   tab.click("Your drawing")
   expect tab.texts(css(".box .rating")) == ["10 A fuse", "8 A fuse"]
@@ -26,7 +26,7 @@ test "a wrong drawing and a quiet lineup are each shown what they missed" {
     "You opened for 11 visitors with Ices and Arcade",
     "You could have kept 13 visitors with Ices and Popcorn",
   ]
-  expect tab.count(css(".prize .lantern.lit")) == 1
+  expect tab.count(css(".prize .lantern.lit")) == 1 and tab.count(css(".fireworks")) == 0
   tab.click("Noodles, Popcorn and Arcade")
   expect tab.texts(css(".rocker")) == ["dark", "off", "dark", "dark"]
 }

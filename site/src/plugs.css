@@ -36,6 +36,7 @@
   font-weight: 700;
   text-align: center;
   white-space: normal;
+  translate: -50%;
 }
 
 .socket.outlet-generator { width: 164px; border-radius: 6px }

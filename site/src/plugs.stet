@@ -51,6 +51,11 @@ pub view Plugs() {
   var hand: Point? = none
   var was_dragged = false
 
+  fn lift(plug: Plug, pointer: dragging.Point) {
+    sketch.hold(plug)
+    @hand = in_diagram(pointer)
+  }
+
   fn put_down(outlet: Outlet?) {
     if outlet is some(chosen) { sketch.plug_into(chosen) } else { sketch.let_go() }
     @hand = none
@@ -64,7 +69,7 @@ pub view Plugs() {
   }
 
   live drag = dragging.drag<Plug>(
-    on.lift: sketch.hold(value),
+    on.lift: lift(value, @drag.pointer),
     on.follow: @hand = in_diagram(@drag.pointer),
     on.drop: put_down(outlet_near(@drag.pointer)),
     on.cancel: put_down(none),

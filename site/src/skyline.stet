@@ -1,14 +1,13 @@
-// The scenery behind the stalls.
+// The scenery round the stalls.
 
 // The remainders only make the roofs and windows look irregular.
-pub view Skyline(has_fireworks: Bool) {
+pub view Skyline() {
   <svg
     class="skyline"
     viewBox="0 0 1200 260"
     preserveAspectRatio="xMidYMin slice"
     aria-hidden="true"
   >
-    if has_fireworks { <Fireworks/> }
     for block in 0..20 {
       (x, top) = (block * 60, 60 + block * 47 % 90)
       <rect class="block" x={x} y={top} width={52 + block * 7 % 16} height="260"/>
@@ -32,18 +31,25 @@ pub view Skyline(has_fireworks: Bool) {
   </svg>
 }
 
-view Fireworks() {
-  for rocket in 0..9 {
-    <g transform="translate({120 + rocket * 120} {45 + rocket * 29 % 40})">
-      <g
-        class="firework"
-        stroke="hsl({rocket * 77} 100% 72%)"
-        style.animation-delay="{rocket * 730 % 2200}ms"
-      >
-        for ray in 0..14 {
-          <path d="M16 0h10m7 0h14m6 0h1" transform="rotate({ray * 360 / 14})"/>
-        }
+pub view Fireworks() {
+  <svg
+    class="fireworks"
+    viewBox="0 -40 1200 200"
+    preserveAspectRatio="xMidYMid slice"
+    aria-hidden="true"
+  >
+    for rocket in 0..9 {
+      <g transform="translate({120 + rocket * 120} {45 + rocket * 29 % 40})">
+        <g
+          class="firework"
+          stroke="hsl({rocket * 77} 100% 72%)"
+          style.animation-delay="{rocket * 730 % 2200}ms"
+        >
+          for ray in 0..14 {
+            <path d="M16 0h10m7 0h14m6 0h1" transform="rotate({ray * 360 / 14})"/>
+          }
+        </g>
       </g>
-    </g>
-  }
+    }
+  </svg>
 }

@@ -3,7 +3,7 @@ import icons { Icon }
 import ./booth { Booth, Light }
 import ./lineup { Place }
 import ./play
-import ./skyline { Skyline }
+import ./skyline { Fireworks, Skyline }
 import ./stalls { Stall }
 
 fn light_at(place: Place) -> Light {
@@ -21,7 +21,8 @@ table caption(light: Light) -> Str {
 
 pub view Street() {
   <section class="street" class.fresh={play.is_fresh} aria-label="The stalls">
-    <Skyline has_fireworks={play.game.verdict?.lanterns() == 3}/>
+    <Skyline/>
+    if play.game.verdict?.lanterns() == 3 { <Fireworks/> }
     for place, stall in play.stalls key stall.trade {
       <StallSwitch stall={stall} light={light_at(place)} on.flip={play.flip(place)}/>
     }
