@@ -44,3 +44,8 @@ test "a small laptop shows the stalls, the generator and Add a cord all at once"
   expect generator.y + generator.height <= tab.bounding_box(css(".toolbar")).y
   expect tab.bounding_box(css("h1")).y >= 0.0 and tab.bounding_box("Add a cord").y < 650.0
 }
+
+test "nothing that's pressed at random makes the page panic" {
+  set_time_limit(120s)
+  open_tab("/").run_random_steps(100)
+}

@@ -96,6 +96,9 @@ pub fn Game.ask_auntie(edit self) -> Advice? {
 
 pub fn Game.open(edit self, lineup: Lineup) {
   claim if old @is_over() { identical(self, old self) }
+  claim if not old @is_over() and not lineup.is_empty() {
+    @verdict == @market.judge(@drawing, lineup)
+  }
 
   if not @is_over() and not lineup.is_empty() { @verdict = @market.judge(@drawing, lineup) }
 }

@@ -27,6 +27,9 @@ pub fn total_draw(stalls: [Stall], lineup: Lineup) -> Int {
 }
 
 pub fn total_crowd(stalls: [Stall], lineup: Lineup) -> Int {
+  claim result == range_list(0, stalls.size)
+    .sum(place => if lineup.has(place) { Int(stalls[place].crowd) } else { 0 })
+
   var visitors = 0
   for place, stall in stalls {
     if lineup.has(place) { visitors += stall.crowd }

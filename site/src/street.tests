@@ -40,3 +40,24 @@ test "a blackout darkens the stalls on the cord, and is paid for once" {
   expect tab.texts(css(".spares-left")) == ["6 spare fuses"]
   expect tab.count(css(".fuse")) == 7 and tab.count(css(".fuse.spent")) == 1
 }
+
+test "when the spares run out the trials end, and the market can still open" {
+  tab = open_tab("/")
+  tab.click("Monday: choose a night")
+  tab.click("Tuesday, 0 of 3 lanterns")
+
+  // Popcorn and Grill are too much for their cord, and the other three for theirs.
+  try_out(tab, ["Popcorn", "Grill"])
+  for key in ["1", "2", "1", "3", "1", "2", "1"] {
+    tab.press(key)
+    tab.click("Power on")
+  }
+
+  expect tab.texts(css(".spares-left")) == ["1 spare fuse"] and tab.is_disabled("Ask Auntie")
+  try_out(tab, ["Arcade", "Karaoke", "Boba"])
+  pick(tab, ["Grill"])
+  expect tab.is_visible("No spares left. Finish your drawing, pick a lineup and open.")
+  expect tab.is_disabled("Power on") and tab.is_enabled("Open the market")
+  tab.press("p")
+  expect tab.texts(css(".rocker")) == ["off", "off", "off", "off", "on"]
+}

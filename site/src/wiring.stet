@@ -100,6 +100,11 @@ pub fn Wiring.farthest_first(self) -> List<Outlet> {
 }
 
 pub fn Wiring.fuses(self) -> List<Fuse> {
+  claim result.size == @farthest_first().size
+  claim every at, outlet in @farthest_first() {
+    result[at].rating == @rating(outlet) and result[at].stalls == @stalls_on(outlet)
+  }
+
   @farthest_first().map(outlet => Fuse { rating: @rating(outlet), stalls: @stalls_on(outlet) })
 }
 
