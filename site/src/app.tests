@@ -27,7 +27,7 @@ fn solved_saturday(width: Int) -> BrowserTab {
 
 test "the largest market can be won, and fits a phone" {
   set_time_limit(120s)
-  tab = solved_saturday(390)
+  tab = solved_saturday(340)
   expect tab.texts(css(".blew")) == ["1", "0", "2"]
   expect tab.texts(css(".spares-left")) == ["13 spare fuses"]
   expect not tab.overflows_horizontally(css("html"))

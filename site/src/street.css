@@ -69,7 +69,7 @@
 @media (max-width: 640px) {
   .street { --pavement: 86px }
   .stall { padding-inline: 1px }
-  .name { font-size: 10.5px }
+  .name { font-size: clamp(9px, 2.6vw, 14px) }
   .facts { flex-direction: column; font-size: .85rem }
   .rocker, [aria-checked="true"] .rocker { justify-content: center; width: 40px; padding: 3px 0 }
   .rocker::before { display: none }

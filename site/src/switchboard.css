@@ -33,6 +33,9 @@
 
 @media (max-width: 640px) {
   .switchboard { padding-inline: 14px }
-  .news { min-height: 84px }
+  .news { min-height: 92px }
   .headline { font-size: 1.05rem }
+  .tray { gap: 2px }
+  .fuse { width: 2.2vw }
+  .lever { padding-inline: 14px }
 }
