@@ -85,3 +85,12 @@ test "a finger can drag a plug, or tap it and then a box" {
   tab.tap("Plug into Cord A")
   expect tab.count(css(".plug.outlet-a")) == 2
 }
+
+test "each plug hangs under its own stall, and the buried cords are counted" {
+  tab = open_tab("/")
+  expect tab.texts(css(".toolbar h2")) == ["Your drawing · 1 cord is buried here"]
+  for name in ["Noodles", "Ices", "Popcorn", "Arcade"] {
+    (stall, plug) = (tab.bounding_box(name), tab.bounding_box(plug_of(name)))
+    expect (stall.x + stall.width / 2.0 - plug.x - plug.width / 2.0).abs() < 1.0
+  }
+}
