@@ -6,7 +6,7 @@
 .sheath { stroke: color-mix(in srgb, var(--cord) 55%, #24171d); stroke-width: 4.5 }
 .current { stroke: transparent; stroke-width: 3; stroke-dasharray: 1 17 }
 .live .sheath { stroke: var(--cord) }
-.live .current { stroke: white; animation: flow .7s linear infinite }
+.live .current { stroke: white; animation: flow .7s linear 12 }
 .dead .sheath { stroke-dasharray: 5 10 }
 
 .box {

@@ -1,14 +1,14 @@
 .masthead { position: relative; display: flex; align-items: center; gap: 4px; padding: 8px 24px 0 }
 h1 { flex: 1; font-size: 1.15rem; font-style: italic; font-weight: 400; line-height: 1.05 }
 .neon { color: #ffe9f3; font-size: 1.9rem; font-weight: 700; text-shadow: 0 0 6px #ff4f9a, 0 0 22px #ff2f87 }
-.faulty { animation: falter 7s step-end infinite }
+.faulty { display: inline-block; animation: falter 7s step-end infinite }
 .rest { color: var(--amber) }
 
 .night { flex: 1; display: grid; min-width: 130px; padding: 5px 4px; line-height: 1.25 }
 small { color: var(--haze) }
 .won { display: grid; grid-template-columns: repeat(3, 18px); gap: 2px }
 
-@keyframes falter { 60%, 66% { color: #59304f; text-shadow: none } 63%, 95% { color: inherit; text-shadow: inherit } }
+@keyframes falter { 60%, 66% { opacity: .25 } 63%, 95% { opacity: 1 } }
 
 @media (max-width: 640px) {
   .masthead { padding-inline: 14px 6px }
