@@ -31,9 +31,20 @@ pub type Game {
     every earlier in 0..later { @notebook[earlier].lineup != trial.lineup }
   }
   claim @spares == max(0, @budget - @notebook.sum(trial => trial.cost()))
+  // These hold for every move, even one that's added later. None touches the buried market or the
+  // budget, rewrites the notebook or gives a spare back, and none does anything after the opening.
+  claim every method { identical(@market, old @market) and @budget == old @budget }
+  claim every method { @notebook.starts_with(old @notebook) }
+  claim every method { @spares <= old @spares }
+  claim every method {
+    if old @is_over() { identical(self, old self) }
+  }
 
 // The drawing starts with no cords, and a main fuse that would carry everything.
 pub fn Game.new(take market: Market, budget: Size) -> Game {
+  claim identical(result.market, market) and result.budget == budget and result.spares == budget
+  claim result.notebook.is_empty() and result.drawing.cords.size == 0 and not result.is_over()
+
   everything = total_draw(market.stalls, Lineup.first(market.stalls.size))
   drawing = Wiring(market.stalls.size, everything.clamp(1, max_rating))
   Game { market, budget, spares: budget, drawing }
@@ -42,10 +53,16 @@ pub fn Game.new(take market: Market, budget: Size) -> Game {
 pub fn Game.is_over(self) -> Bool { @verdict is not none }
 
 pub fn Game.trial_of(self, lineup: Lineup) -> Trial? {
+  claim (result is none) == every trial in @notebook { trial.lineup != lineup }
+  claim if result is some(trial) { @notebook.has(trial) and trial.lineup == lineup }
+
   @notebook.first_where(trial => trial.lineup == lineup)
 }
 
 pub fn Game.can_try(self, lineup: Lineup) -> Bool {
+  spec is_new = every trial in @notebook { trial.lineup != lineup }
+  claim result == (@verdict is none and @spares >= 1 and not lineup.is_empty() and is_new)
+
   not @is_over() and @spares > 0 and not lineup.is_empty() and @trial_of(lineup) is none
 }
 
@@ -55,7 +72,16 @@ pub fn Game.can_afford_tip(self) -> Bool { not @is_over() and @spares >= tip_pri
 pub fn Game.record(edit self, lineup: Lineup, is_tip: Bool = false) {
   claim if old @spares == 0 or old @is_over() { identical(self, old self) }
   claim if old @can_try(lineup) and not is_tip { @trial_of(lineup) is not none }
-  claim identical(@market, old @market)
+  claim identical(self, Game { ..old self, spares: @spares, notebook: @notebook })
+
+  spec is_allowed = old @can_try(lineup) and (not is_tip or old @spares >= 2)
+  spec seen = (old @market).sighting(lineup)
+  claim if is_allowed {
+    @notebook == old @notebook + [Trial { lineup, seen, is_tip }]
+      and @spares == max(0, old @spares - if is_tip { 2 } else { seen.blown })
+  } else {
+    identical(self, old self)
+  }
 
   if not @can_try(lineup) or (is_tip and not @can_afford_tip()) { return }
   trial = Trial { lineup, seen: @market.sighting(lineup), is_tip }
@@ -71,7 +97,11 @@ pub fn Game.predicted(self, lineup: Lineup) -> Lineup {
 pub fn Game.explains(self, trial: Trial) -> Bool { @predicted(trial.lineup) == trial.seen.dark }
 
 pub fn Game.redraw(edit self, take drawing: Wiring) {
-  claim if old @is_over() { identical(self, old self) }
+  claim if old @is_over() or drawing.sockets.size != @market.stalls.size {
+    identical(self, old self)
+  } else {
+    identical(self, Game { ..old self, drawing })
+  }
 
   if not @is_over() and drawing.sockets.size == @market.stalls.size { @drawing = drawing }
 }
@@ -95,7 +125,8 @@ pub fn Game.ask_auntie(edit self) -> Advice? {
 }
 
 pub fn Game.open(edit self, lineup: Lineup) {
-  claim if old @is_over() { identical(self, old self) }
+  claim identical(self, Game { ..old self, verdict: @verdict })
+  claim if old @is_over() or lineup.is_empty() { identical(self, old self) }
   claim if not old @is_over() and not lineup.is_empty() {
     @verdict == @market.judge(@drawing, lineup)
   }
