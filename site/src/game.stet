@@ -66,7 +66,11 @@ pub fn Game.can_try(self, lineup: Lineup) -> Bool {
   not @is_over() and @spares > 0 and not lineup.is_empty() and @trial_of(lineup) is none
 }
 
-pub fn Game.can_afford_tip(self) -> Bool { not @is_over() and @spares >= tip_price }
+pub fn Game.can_afford_tip(self) -> Bool {
+  claim result == (@verdict is none and @spares >= 2)
+
+  not @is_over() and @spares >= tip_price
+}
 
 // Adds the lineup to the notebook and pays for it, if that's allowed.
 pub fn Game.record(edit self, lineup: Lineup, is_tip: Bool = false) {
@@ -94,7 +98,11 @@ pub fn Game.predicted(self, lineup: Lineup) -> Lineup {
   power_up(@market.stalls, @drawing.fuses(), lineup).dark
 }
 
-pub fn Game.explains(self, trial: Trial) -> Bool { @predicted(trial.lineup) == trial.seen.dark }
+pub fn Game.explains(self, trial: Trial) -> Bool {
+  claim if @notebook.has(trial) { result == @market.agrees(@drawing, trial.lineup) }
+
+  @predicted(trial.lineup) == trial.seen.dark
+}
 
 pub fn Game.redraw(edit self, take drawing: Wiring) {
   claim if old @is_over() or drawing.sockets.size != @market.stalls.size {
@@ -113,6 +121,25 @@ pub fn Game.ask_auntie(edit self) -> Advice? {
   claim (result is none) == not old @can_afford_tip()
   claim result is some(:remembers(_)) or identical(self, old self)
   claim if result is some(:looks_right) { @market.mistake_in(@drawing) is none }
+  claim identical(self, Game { ..old self, spares: @spares, notebook: @notebook })
+
+  // A paid tip is a lineup that the drawing gets wrong. It's written down, for exactly two spares.
+  claim if result is some(:remembers(lineup)) {
+    @market.offers(lineup)
+      and not @market.agrees(@drawing, lineup)
+      and @notebook
+        == old @notebook + [Trial { lineup, seen: @market.sighting(lineup), is_tip: true }]
+      and @spares == old @spares - 2
+  }
+
+  claim if result is some(:reread(lineup)) {
+    @trial_of(lineup) is not none and not @market.agrees(@drawing, lineup)
+  }
+
+  // Nobody pays to hear that their drawing is wrong when their notebook already shows it.
+  claim every trial in old @notebook {
+    @market.agrees(@drawing, trial.lineup) or @spares == old @spares
+  }
 
   if not @can_afford_tip() { return none }
   if @notebook.first_where(trial => not @explains(trial)) is some(unexplained) {

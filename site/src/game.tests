@@ -33,6 +33,13 @@ test "Auntie charges for news, and not for what the notebook says or for a drawi
   expect game.spares == 3
 }
 
+test "a tip can take the last two spares, even if it's a lineup that holds" {
+  var game = sample(2)
+  game.redraw(Wiring(4, 1))
+  expect game.ask_auntie() == Advice.remembers(Lineup.only(3))
+  expect game.spares == 0 and game.trial_of(Lineup.only(3))?.seen.blown == 0
+}
+
 test "Auntie gives no credit" {
   var game = sample(1)
   expect game.ask_auntie() is none
