@@ -54,15 +54,31 @@ fn is_powered(cords: Map<Outlet, Cord>, outlet: Outlet) -> Bool {
 // Every stall is plugged straight into the generator.
 pub fn Wiring.new(stall_count: Int, main_rating: Rating) -> Wiring {
   require 0 <= stall_count <= max_stalls
+  claim result.sockets.size == stall_count and result.cords.size == 0
+  claim result.rating(:generator) == main_rating
 
   Wiring { main_rating, cords: Map(), sockets: List.filled(stall_count, Outlet.generator) }
 }
 
 pub fn Wiring.has(self, outlet: Outlet) -> Bool { outlet == :generator or @cords.has(outlet) }
 
-pub fn Wiring.outlets(self) -> List<Outlet> { Outlet.all.filter(outlet => @has(outlet)) }
+pub fn Wiring.outlets(self) -> List<Outlet> {
+  claim every outlet: Outlet {
+    result.count(other => other == outlet) == if @has(outlet) { 1 } else { 0 }
+  }
 
-pub fn Wiring.unused_cord(self) -> Outlet? { Outlet.all.first_where(outlet => not @has(outlet)) }
+  Outlet.all.filter(outlet => @has(outlet))
+}
+
+pub fn Wiring.unused_cord(self) -> Outlet? {
+  claim if result is some(cord) {
+    not @has(cord)
+  } else {
+    every outlet: Outlet { @has(outlet) }
+  }
+
+  Outlet.all.first_where(outlet => not @has(outlet))
+}
 
 pub fn Wiring.rating(self, outlet: Outlet) -> Rating {
   @cords.get(outlet)?.rating else @main_rating
@@ -156,6 +172,8 @@ pub fn Wiring.plug_in(edit self, plug: Plug, outlet: Outlet) {
     other == plug or @outlet_of(other) == (old self).outlet_of(other)
   }
 
+  claim every other: Outlet { @rating(other) == (old self).rating(other) }
+
   if not @fits(plug, outlet) { return }
   match plug {
     :stall(place) => @sockets[place] = outlet
@@ -165,11 +183,34 @@ pub fn Wiring.plug_in(edit self, plug: Plug, outlet: Outlet) {
 
 // Plugs a new cord into the generator. Does nothing if that cord is there already.
 pub fn Wiring.add_cord(edit self, cord: Outlet, rating: Rating) {
+  claim if old @has(cord) {
+    identical(self, old self)
+  } else {
+    @cords.get(cord) == Cord { source: :generator, rating }
+  }
+
+  claim every other: Outlet {
+    other == cord or @cords.get(other) == (old @cords).get(other)
+  }
+
+  claim identical(self, Wiring { ..old self, cords: @cords })
+
   if not @has(cord) { @cords[cord] = Cord { source: :generator, rating } }
 }
 
 // Whatever was plugged into the cord moves to the outlet that fed it.
 pub fn Wiring.remove_cord(edit self, cord: Outlet) {
+  claim if (old @cords).has(cord) { not @has(cord) } else { identical(self, old self) }
+  claim if (old @cords).get(cord) is some(removed) {
+    every plug: Plug {
+      was_in = (old self).outlet_of(plug)
+      plug == :cord(cord)
+        or @outlet_of(plug) == if was_in == cord { some(removed.source) } else { was_in }
+    }
+  }
+
+  claim every other: Outlet { other == cord or @rating(other) == (old self).rating(other) }
+
   source = @outlet_of(:cord(cord)) else return
   @sockets = @sockets.map(socket => if socket == cord { source } else { socket })
   for _, edit other in @cords {
@@ -180,6 +221,13 @@ pub fn Wiring.remove_cord(edit self, cord: Outlet) {
 }
 
 pub fn Wiring.set_rating(edit self, outlet: Outlet, rating: Rating) {
+  claim if old @has(outlet) { @rating(outlet) == rating } else { identical(self, old self) }
+  claim every other: Outlet {
+    if @has(other) and other != outlet { @rating(other) == (old self).rating(other) }
+  }
+
+  claim every plug: Plug { @outlet_of(plug) == (old self).outlet_of(plug) }
+
   if outlet == :generator { @main_rating = rating }
   if edit @cords.get(outlet) is some(cord) { cord.rating = rating }
 }
