@@ -132,10 +132,23 @@ pub proof fn cords_lead_outward(wiring: Wiring) {
   }
 }
 
+// The code and the claims both trace cords with `route`, so this says what it finds without it.
+pub proof fn tracing_follows_the_cords(wiring: Wiring, outlet: Outlet, other: Outlet) {
+  claim wiring.feeds(outlet, other)
+    == (outlet == other
+      or (wiring.cords.get(other) is some(cord) and wiring.feeds(outlet, cord.source)))
+  claim if wiring.has(outlet) { wiring.feeds(:generator, outlet) }
+  claim every _, cord in wiring.cords { wiring.has(cord.source) }
+  claim every socket in wiring.sockets { wiring.has(socket) }
+}
+
 pub type Plug = stall(Place) | cord(Outlet)
 
 // A plug fits any outlet that's there, unless that would make a loop.
 pub fn Wiring.fits(self, plug: Plug, outlet: Outlet) -> Bool {
+  spec makes_loop = plug is :cord(cord) and @feeds(cord, outlet)
+  claim result == (@outlet_of(plug) is not none and @has(outlet) and not makes_loop)
+
   match plug {
     :stall(place) => @has(outlet) and place < @sockets.size
     :cord(cord) => @has(outlet) and @cords.has(cord) and not @feeds(cord, outlet)
