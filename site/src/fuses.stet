@@ -14,7 +14,7 @@ pub data Outcome { checks: List<Check>, dark: Lineup }
 pub fn Outcome.blown_count(self) -> Size { @checks.count(check => check.is_blown) }
 
 // Whether one of the first `count` fuses has blown and cut this stall off.
-spec fn is_cut_off(place: Place, fuses: [Fuse], checks: [Check], count: Int) -> Bool {
+pub spec fn is_cut_off(place: Place, fuses: [Fuse], checks: [Check], count: Int) -> Bool {
   any at in 0..count { checks[at].is_blown and fuses[at].stalls.has(place) }
 }
 
@@ -47,6 +47,8 @@ pub fn power_up(stalls: [Stall], fuses: [Fuse], lineup: Lineup) -> Outcome {
 
   claim result.dark.is_empty()
     == every fuse in fuses { draw_of(stalls, lineup.among(fuse.stalls)) <= fuse.rating }
+
+  claim result.dark.is_empty() == every check in result.checks { not check.is_blown }
 
   var checks = List<Check>(), dark = Lineup {}
   for fuse in fuses {

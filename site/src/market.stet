@@ -1,6 +1,7 @@
 // A market with its buried wiring, and how an answer to it is judged.
+import ./brief
 import ./fuses { Fuse, Outcome, power_up }
-import ./lineup { Lineup }
+import ./lineup { Lineup, Place }
 import ./stalls { Stall, total_crowd, total_draw }
 import ./wiring { Wiring }
 
@@ -14,7 +15,16 @@ pub fn Market.outcome(self, lineup: Lineup) -> Outcome {
 pub data Sighting { dark: Lineup, blown: Size }
 
 pub fn Market.sighting(self, lineup: Lineup) -> Sighting {
+  claim result.blown == @wiring.outlets().count(outlet => brief.blows(self, lineup, outlet))
+  claim every place: Place {
+    result.dark.has(place) == brief.goes_dark(self, lineup, place)
+  }
+
+  // Nobody pays for a lineup that stays lit, and no blackout is free.
+  claim (result.blown == 0) == result.dark.is_empty()
+
   outcome = @outcome(lineup)
+  proof brief.is_followed(self, lineup)
   Sighting { dark: outcome.dark, blown: outcome.blown_count() }
 }
 

@@ -91,6 +91,8 @@ pub fn Wiring.feeds(self, outlet: Outlet, other: Outlet) -> Bool {
 
 // How many cords from the generator this is.
 pub fn Wiring.distance(self, outlet: Outlet) -> Int {
+  claim 0 <= result <= Outlet.all.size
+
   route(@cords, outlet).count(step => step != :generator)
 }
 
