@@ -1,4 +1,8 @@
+import random
+import ./model
 import ./samples { chain, street }
+import ./stalls { Trade }
+import ./wiring { Outlet }
 
 fn sample() -> Market { Market { stalls: street, wiring: chain() } }
 
@@ -43,4 +47,50 @@ test "each lantern is won by itself" {
 test "either of two lineups that tie is the busiest" {
   market = Market { stalls: [street[0], Stall { ..street[1], crowd: 5 }], wiring: Wiring(2, 4) }
   expect market.judge(market.wiring, Lineup.only(each(0, 1))).is_busiest
+}
+
+// Up to eight stalls, on any tree of up to four cords, whose letters come in any order.
+fn any_market(seed: u32) -> Market {
+  var rng = random.new(seed)
+  booths = List.filled_by(rng.between(1, 8), place => Stall {
+    trade: Trade.all[place],
+    draw: u8(rng.between(1, 9)),
+    crowd: u8(rng.between(1, 9)),
+  })
+
+  var tree = Wiring(booths.size, rng.between(1, 25))
+  for cord in rng.sample(Outlet.all[1..], rng.between(0, 4)) {
+    sources = tree.outlets()
+    tree.add_cord(cord, rng.between(1, 15))
+    tree.plug_in(:cord(cord), sources[rng.below(sources.size)])
+  }
+
+  outlets = tree.outlets()
+  for place in 0..booths.size {
+    tree.plug_in(:stall(place), outlets[rng.below(outlets.size)])
+  }
+
+  Market { stalls: booths, wiring: tree }
+}
+
+test "a market of any size has a plain model's dark stalls and count of blown fuses" (seed: u32) {
+  market = any_market(seed)
+  for lineup in Lineup.all(market.stalls.size) {
+    expect market.sighting(lineup) == model.sighting(market, lineup)
+  }
+}
+
+test "all five fuses of the longest chain can blow at once" {
+  // Every fuse is 2 A, and has a 3 A stall of its own.
+  var tree = Wiring(8, 2)
+  for at, cord in [Outlet.d, :c, :b, :a] {
+    tree.add_cord(cord, 2)
+    tree.plug_in(:cord(cord), tree.sockets[at + 3])
+    tree.plug_in(:stall(at + 4), cord)
+  }
+
+  market = Market { stalls: List.filled(8, street[0]), wiring: tree }
+  expect tree.distance(:a) == 4
+  expect market.sighting(Lineup.first(8)) == Sighting { dark: Lineup.first(8), blown: 5 }
+  expect market.sighting(Lineup.only(7)) == Sighting { dark: Lineup.only(7), blown: 1 }
 }

@@ -1,4 +1,5 @@
-import ./fuses { power_up }
+import ./market { Market }
+import ./model
 import ./samples { chain, street }
 
 test "the fuses come farthest first, each with all the stalls beyond it" {
@@ -27,16 +28,6 @@ test "saved text that has a loop isn't read" {
   expect json.try_decode<Wiring>(text.replace(`"source":"generator"`, `"source":"b"`)) is none
 }
 
-// A plain model, which follows the tree itself: the stalls that an outlet keeps lit.
-fn lit_by(wiring: Wiring, outlet: Outlet, lineup: Lineup) -> List<Place> {
-  var lit = lineup.places().filter(place => wiring.sockets[place] == outlet)
-  for name, cord in wiring.cords {
-    if cord.source == outlet { lit.append(lit_by(wiring, name, lineup)) }
-  }
-
-  if lit.sum(place => Int(street[place].draw)) > wiring.rating(outlet) { [] } else { lit }
-}
-
 type LowRating = Int where 1 <= it <= 15
 
 type Edit =
@@ -58,9 +49,8 @@ test "after any edits, the blackouts are those of a plain model" (edits: List<Ed
     }
   }
 
-  in_order = wiring.fuses()
+  edited = Market { stalls: street, wiring }
   for lineup in Lineup.all(4) {
-    lit = Lineup.of(lit_by(wiring, :generator, lineup))
-    expect power_up(street, in_order, lineup).dark == lineup.without(lit)
+    expect edited.sighting(lineup) == model.sighting(edited, lineup)
   }
 }
