@@ -2,7 +2,7 @@
 // adding up with the rules.
 import ./lineup { Lineup, Place }
 import ./market { Market, Sighting }
-import ./wiring { Outlet }
+import ./wiring { Outlet, Wiring }
 
 // The stalls that an outlet keeps lit, and how many fuses blow at it or beyond it.
 fn lit_by(market: Market, outlet: Outlet, lineup: Lineup) -> (List<Place>, Int) {
@@ -21,4 +21,14 @@ fn lit_by(market: Market, outlet: Outlet, lineup: Lineup) -> (List<Place>, Int) 
 pub fn sighting(market: Market, lineup: Lineup) -> Sighting {
   (lit, blown) = lit_by(market, :generator, lineup)
   Sighting { dark: lineup.without(Lineup.of(lit)), blown }
+}
+
+// The number of cords in the longest chain beyond an outlet.
+pub fn depth(tree: Wiring, outlet: Outlet = :generator) -> Int {
+  var longest = 0
+  for name, cord in tree.cords {
+    if cord.source == outlet { longest = max(longest, 1 + depth(tree, outlet: name)) }
+  }
+
+  longest
 }

@@ -23,8 +23,17 @@ pub fn Night.next(self) -> Night? { Night.all.get(Int(self) + 1) }
 // How many spares the patient electrician must have left, which is the player's room for error.
 const margin = 3
 
+spec fn has_depth(tree: Wiring, depth: Int) -> Bool {
+  (every outlet: Outlet { not tree.has(outlet) or tree.distance(outlet) <= depth })
+    and any outlet: Outlet { tree.has(outlet) and tree.distance(outlet) == depth }
+}
+
 // A night and a number always give the same market.
 pub fn deal(night: Night, number: Int) -> Market {
+  claim result.stalls.size == night.stalls and result.wiring.cords.size == night.cords
+  claim has_depth(result.wiring, night.depth)
+  claim is_fair(result, night)
+
   var rng = random.stream(number, Int(night))
   loop {
     stalls = pick_stalls(night, edit rng)
@@ -56,13 +65,22 @@ fn pick_stalls(night: Night, edit rng: Rng) -> List<Stall> {
 
 // Returns none unless the tree has the night's depth, and each outlet has two plugs or more.
 fn lay_cords(night: Night, edit rng: Rng) -> Wiring? {
+  claim if result is some(laid) {
+    laid.cords.size == night.cords and has_depth(laid, night.depth)
+  }
+
   var tree = Wiring(night.stalls, max_rating)
-  for count in 1..=night.cords {
+  for count in 1..night.cords + 1 {
+    invariant tree.cords.size == count - 1
+    invariant every outlet: Outlet { tree.has(outlet) == (Int(outlet) < count) }
+
     tree.add_cord(Outlet.all[count], max_rating)
     tree.plug_in(:cord(Outlet.all[count]), Outlet.all[rng.below(count)])
   }
 
   for place in 0..night.stalls {
+    invariant tree.cords.size == night.cords
+
     tree.plug_in(:stall(place), Outlet.all[rng.below(night.cords + 1)])
   }
 
@@ -71,9 +89,19 @@ fn lay_cords(night: Night, edit rng: Rng) -> Wiring? {
   tree
 }
 
+spec fn has_same_shape(one: Wiring, other: Wiring) -> Bool {
+  one.cords.size == other.cords.size and every outlet: Outlet {
+    one.has(outlet) == other.has(outlet) and one.distance(outlet) == other.distance(outlet)
+  }
+}
+
 // Each fuse has amps to spare for any one thing that's plugged into it, and too few for them all.
 fn fit_fuses(take tree: Wiring, stalls: [Stall], edit rng: Rng) -> Wiring? {
+  claim if result is some(fitted) { has_same_shape(fitted, old tree) }
+
   for outlet in tree.farthest_first() {
+    invariant has_same_shape(tree, old tree)
+
     needs = tree.plugs_in(outlet).map(plug => match plug {
       :stall(place) => Int(stalls[place].draw)
       :cord(cord) => Int(tree.rating(cord))
