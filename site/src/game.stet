@@ -31,6 +31,15 @@ pub type Game {
     every earlier in 0..later { @notebook[earlier].lineup != trial.lineup }
   }
   claim @spares == max(0, @budget - @notebook.sum(trial => trial.cost()))
+  // Each trial had a spare in hand when it was made, and each tip had two.
+  claim every at, trial in @notebook {
+    in_hand = @budget - @notebook[..at].sum(earlier => earlier.cost())
+    not trial.lineup.is_empty() and in_hand >= if trial.is_tip { 2 } else { 1 }
+  }
+  // The verdict is on the drawing that's there now.
+  claim if @verdict is some(given) {
+    not given.lineup.is_empty() and given == @market.judge(@drawing, given.lineup)
+  }
   // These hold for every move, even one that's added later. None touches the buried market or the
   // budget, rewrites the notebook or gives a spare back, and none does anything after the opening.
   claim every method { identical(@market, old @market) and @budget == old @budget }

@@ -35,12 +35,34 @@ fn first_visit(night: Night) -> Progress {
 }
 
 pub fn Week.keep(edit self, progress: Progress) {
+  claim identical(@progress(progress.night), progress)
+  claim every other: Night {
+    other == progress.night or identical(@progress(other), (old self).progress(other))
+  }
+
   @nights.retain(saved => saved.night != progress.night)
   @nights.push(progress)
 }
 
+// Whether the game is in this market, with this night's spares and no stall that isn't there.
+spec fn Progress.is_for(self, game: Game) -> Bool {
+  identical(game.market, deal(@night, @number))
+    and game.budget == @night.spares
+    and game.notebook.all(trial => game.market.offers(trial.lineup))
+    and game.market.offers(game.verdict?.lineup else Lineup {})
+}
+
+spec fn Progress.records(self, game: Game) -> Bool {
+  @is_for(game)
+    and @moves == game.notebook.map(trial => Move { lineup: trial.lineup, is_tip: trial.is_tip })
+    and identical(@drawing, some(game.drawing))
+    and @opened_with == game.verdict?.lineup
+}
+
 pub fn Progress.updated(self, game: Game, switches: Lineup) -> Progress {
   claim result.best >= @best
+  claim result.night == @night and result.number == @number and result.switches == switches
+  claim if @is_for(game) { result.records(game) }
 
   Progress {
     ..self,
@@ -54,14 +76,56 @@ pub fn Progress.updated(self, game: Game, switches: Lineup) -> Progress {
 
 // Saved text can be edited by hand, so stalls that the night doesn't have are left out.
 pub fn Progress.resumed(self) -> Game {
+  claim @is_for(result)
+
+  // A game that was saved comes back just as it was, so a reload gives back no spare.
+  claim every played: Game {
+    if @records(played) { identical(result, played) }
+  }
+
   var game = Game(deal(@night, @number), @night.spares)
-  for move in @moves {
+  for at, move in @moves {
+    invariant @is_for(game) and not game.is_over()
+    invariant every played: Game {
+      if @records(played) { has_replayed(game, played, at) }
+    }
+
+    spec before = game
     game.record(move.lineup.among(@street()), is_tip: move.is_tip)
+    prove every played: Game {
+      if @records(played) { has_replayed(game, played, at + 1) }
+    } by {
+      spec trial = played.notebook[at]
+      prove has_replayed(before, played, at)
+      prove move.lineup == trial.lineup and move.is_tip == trial.is_tip
+      prove move.lineup.among(@street()) == trial.lineup
+      prove before.spares >= if trial.is_tip { 2 } else { 1 }
+      prove before.can_try(trial.lineup)
+      prove game.notebook == before.notebook + [trial]
+    }
+  }
+
+  prove every played: Game {
+    if @records(played) {
+      game.notebook == played.notebook and game.spares == played.spares
+    }
   }
 
   if @drawing is some(drawing) { game.redraw(drawing) }
+  prove every played: Game {
+    if @records(played) { identical(game.drawing, played.drawing) }
+  }
+
+  prove every played: Game {
+    if @records(played) and @opened_with is some(lineup) { lineup.among(@street()) == lineup }
+  }
+
   if @opened_with is some(lineup) { game.open(lineup.among(@street())) }
   game
+}
+
+spec fn has_replayed(game: Game, played: Game, count: Int) -> Bool {
+  game.notebook == played.notebook[..count]
 }
 
 pub fn Progress.resumed_switches(self) -> Lineup { @switches.among(@street()) }
