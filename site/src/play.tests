@@ -40,3 +40,47 @@ test "the page plays on when what's saved is damaged, or nothing can be saved" {
   try_out(tab, ["Ices"])
   expect tab.texts(css(".headline")) == ["Everything held at 6 A."]
 }
+
+// This is how the first version saved a week. Wednesday is under way, and Thursday has been won
+// with the last number that a market can have.
+const old_week = `{"nights":[`
+  + `{"night":"wednesday","number":1,`
+  + `"moves":[{"lineup":{"bits":63},"is_tip":false},{"lineup":{"bits":26},"is_tip":true}],`
+  + `"drawing":{"main_rating":30,"cords":[["a",{"source":"generator","rating":11}]],`
+  + `"sockets":["a","a","generator","generator","a","generator"]},`
+  + `"switches":{"bits":63},"opened_with":null,"best":0},`
+  + `{"night":"thursday","number":4294967295,"moves":[],`
+  + `"drawing":{"main_rating":18,"cords":[["a",{"source":"generator","rating":11}],`
+  + `["b",{"source":"generator","rating":14}],["c",{"source":"b","rating":10}]],`
+  + `"sockets":["b","c","a","c","c","a"]},`
+  + `"switches":{"bits":14},"opened_with":{"bits":14},"best":3}]}`
+
+test "a week that an earlier version saved carries on where it was left" {
+  tab = open_tab("/")
+  tab.store(:local, "night-market.week", old_week)
+  tab.store(:local, "night-market.night", `"wednesday"`)
+  tab.reload()
+  expect tab.texts(css(".rocker")) == ["dark", "dark", "lit", "lit", "dark", "lit"]
+  expect tab.texts(css(".amps")) == ["15", "30"] and tab.texts(css(".fit")) == ["no", "yes"]
+  expect tab.texts(css(".turn.tip")) == ["2"]
+  expect tab.texts(css(".spares-left")) == ["7 spare fuses"]
+
+  tab.click("Wednesday: choose a night")
+  tab.click("Thursday, 3 of 3 lanterns")
+  expect tab.texts(css(".score")) == ["A perfect night! 3 of 3 lanterns."]
+  expect tab.is_visible("These cords can't serve more than 22 visitors.")
+  tab.click("Another Thursday")
+  tab.reload()
+  expect tab.texts(css(".stall .draw")) == ["4 A", "6 A", "7 A", "5 A", "3 A", "8 A"]
+  expect tab.texts(css(".spares-left")) == ["12 spare fuses"]
+}
+
+test "a trial and a tip are each saved at once, so a reload doesn't refund them" {
+  tab = open_tab("/")
+  tab.click("Ask Auntie")
+  tab.reload()
+  expect tab.texts(css(".spares-left")) == ["5 spare fuses"]
+  try_out(tab, ["Noodles", "Ices", "Popcorn"])
+  tab.reload()
+  expect tab.texts(css(".spares-left")) == ["4 spare fuses"]
+}
