@@ -3,14 +3,21 @@ import widgets/tooltips { Tooltips }
 import ./auntie { Auntie }
 import ./editor { Editor }
 import ./excavation { Excavation }
+import ./game { Game }
 import ./keys
 import ./masthead { Masthead }
 import ./notebook { Notebook }
 import ./opening { Opening }
 import ./play
+import ./progress { Progress }
 import ./results { Results }
 import ./street { Street }
 import ./switchboard { Switchboard }
+
+// Opening can't be undone, so no button, key or task does it without a yes. A saved night that was
+// open is only opened again.
+claim before play.open_market() { dialog.confirm returned true }
+claim never uses Game.open except [play.open_market, Progress.resumed]
 
 view Page() {
   <div class="market dark" on.keydown={keys.press(event)}>

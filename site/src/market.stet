@@ -94,6 +94,10 @@ pub fn Market.judge(self, drawing: Wiring, lineup: Lineup) -> Verdict {
       }
     })
 
+  // What the player is shown that they missed is true.
+  claim if result.mistake is some(wrong) { @offers(wrong) and not @agrees(drawing, wrong) }
+  claim result.busiest == @busiest()
+
   busiest = @busiest()
   stayed_lit = @supports(lineup)
   is_busiest = stayed_lit and total_crowd(@stalls, lineup) >= total_crowd(@stalls, busiest)
@@ -102,5 +106,7 @@ pub fn Market.judge(self, drawing: Wiring, lineup: Lineup) -> Verdict {
 
 // The score, out of three.
 pub fn Verdict.lanterns(self) -> Int {
+  claim result == Int(@mistake is none) + Int(@stayed_lit) + Int(@is_busiest)
+
   [@mistake is none, @stayed_lit, @is_busiest].count(is_won => is_won)
 }

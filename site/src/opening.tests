@@ -44,3 +44,14 @@ test "the question warns of what the player knows, keeps the rest secret, and ca
   tab.click("Open up")
   expect tab.texts(css(".score")) == ["Lights out. 0 of 3 lanterns."]
 }
+
+test "no key changes the lineup or the drawing while the question is up" {
+  tab = open_tab("/")
+  draw_monday(tab)
+  pick(tab, ["Ices", "Popcorn"])
+  tab.click("Open the market")
+  for key in ["1", "p", "ctrl+z"] { tab.press(key) }
+  tab.click("Open up")
+  expect tab.texts(css(".score")) == ["A perfect night! 3 of 3 lanterns."]
+  expect tab.count(css(".amps")) == 0
+}
