@@ -1,4 +1,4 @@
-import test_tabs { css, open_tab }
+import test_tabs { BrowserTab, css, open_tab }
 import ./player { pick, try_out }
 
 with test_tabs
@@ -18,6 +18,38 @@ test "a lineup gives nothing away until the power is on" {
   pick(tab, ["Noodles", "Popcorn", "Arcade"])
   expect tab.texts(css(".rocker")) == ["on", "off", "on", "on"]
   expect tab.texts(css(".headline")) == ["3 stalls drawing 9 A. Will it hold?"]
+}
+
+fn open_monday(number: Int) -> BrowserTab {
+  tab = open_tab("/", browser: "market {number}")
+  tab.store(
+    :local,
+    "night-market.week",
+    `{"nights":[{"night":"monday","number":` + "{number}" + `}]}`,
+  )
+  tab.reload()
+  tab
+}
+
+test "two markets that differ only in what's buried read the same, until a trial tells them apart" {
+  set_time_limit(120s)
+
+  // Ices and Karaoke share a cord with Boba in the first, and with Grill in the second.
+  tabs = [open_monday(3639), open_monday(15986)]
+
+  // These flips go through every lineup.
+  for key in "1 2 1 3 1 2 1 4 1 2 1 3 1 2 1".words() {
+    for tab in tabs { tab.press(key) }
+    expect tabs[0].screen() == tabs[1].screen()
+    for tab in tabs { tab.click("Open the market") }
+    expect tabs[0].screen() == tabs[1].screen()
+    for tab in tabs { tab.click("Not yet") }
+  }
+
+  expect tabs[0].texts(css(".rocker")) == ["off", "off", "off", "on"]
+  for tab in tabs { try_out(tab, ["Boba", "Ices", "Karaoke"]) }
+  expect tabs[0].texts(css(".headline")) == ["Everything went dark, and 1 fuse blew."]
+  expect tabs[1].texts(css(".headline")) == ["Everything held at 10 A."]
 }
 
 test "a load that equals the rating holds, draws its crowd and costs nothing" {
