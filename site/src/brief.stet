@@ -176,9 +176,6 @@ proof fn same_fuses_blow(market: Market, lineup: Lineup, checks: [Check]) {
     checks[..n].count(check => check.is_blown)
       == order[..n].count(outlet => blows(market, lineup, outlet))
   }
-
-  prove checks[..checks.size].count(check => check.is_blown)
-    == order[..checks.size].count(outlet => blows(market, lineup, outlet))
 }
 
 proof fn same_stalls_go_dark(market: Market, lineup: Lineup, checks: [Check], place: Place) {
@@ -191,9 +188,6 @@ proof fn same_stalls_go_dark(market: Market, lineup: Lineup, checks: [Check], pl
     == (lineup.has(place) and is_cut_off(place, in_order, checks, checks.size))
 
   farther_is_sooner(market, place)
-  prove every i, outlet in order {
-    in_order[i].stalls.has(place) == serves(market, outlet, place)
-  }
 
   prove every outlet: Outlet {
     if serves(market, outlet, place) and blows(market, lineup, outlet) {

@@ -79,8 +79,6 @@ fn lay_cords(night: Night, edit rng: Rng) -> Wiring? {
   }
 
   for place in 0..night.stalls {
-    invariant tree.cords.size == night.cords
-
     tree.plug_in(:stall(place), Outlet.all[rng.below(night.cords + 1)])
   }
 

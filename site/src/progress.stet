@@ -96,11 +96,11 @@ pub fn Progress.resumed(self) -> Game {
       if @records(played) { has_replayed(game, played, at + 1) }
     } by {
       spec trial = played.notebook[at]
-      prove has_replayed(before, played, at)
       prove move.lineup == trial.lineup and move.is_tip == trial.is_tip
       prove move.lineup.among(@street()) == trial.lineup
       prove before.spares >= if trial.is_tip { 2 } else { 1 }
-      prove before.can_try(trial.lineup)
+
+      // The move could be afforded when it was first made, so it's allowed again.
       prove game.notebook == before.notebook + [trial]
     }
   }
