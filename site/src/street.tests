@@ -1,5 +1,5 @@
 import test_tabs { BrowserTab, css, open_tab }
-import ./player { pick, try_out }
+import ./player { move_plug, pick, try_out }
 
 with test_tabs
 
@@ -20,6 +20,7 @@ test "a lineup gives nothing away until the power is on" {
   expect tab.texts(css(".headline")) == ["3 stalls drawing 9 A. Will it hold?"]
 }
 
+// A drawing needs a cord before the page says what it predicts.
 fn open_monday(number: Int) -> BrowserTab {
   tab = open_tab("/", browser: "market {number}")
   tab.store(
@@ -28,6 +29,8 @@ fn open_monday(number: Int) -> BrowserTab {
     `{"nights":[{"night":"monday","number":` + "{number}" + `}]}`,
   )
   tab.reload()
+  tab.click("Add a cord")
+  move_plug(tab, "Ices", "Cord A")
   tab
 }
 
