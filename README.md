@@ -34,21 +34,29 @@ Decided here, where the brief is silent:
 
 ## What's proved
 
-These hold for every market, wiring and lineup. The files are in site/src.
+These hold for every market, wiring and lineup, in any call that returns. The files are in site/src.
 
 - **Fuses** (fuses.stet). A fuse blows exactly when the stalls still drawing through it exceed its rating. A stall goes dark exactly when it's on and one of its fuses blew. No fuse is left overloaded, and nothing goes dark if every load is within its rating.
-- **The tree** (wiring.stet). No edit makes a loop or a loose plug. Each fuse is checked once, farthest first.
-- **The verdict** (market.stet). A drawing is accepted exactly when it has the real blackout for every lineup. A lineup is the busiest exactly when it stays lit and none that stays lit brings more visitors.
-- **The night** (game.stet). The notebook holds only true results, with no lineup twice. The spares are the budget less what the notebook cost, and never below zero. Nothing is recorded without a spare. Once the market is open, a further trial, redrawing or opening changes nothing.
+- **A trial** (market.stet). Its dark stalls and its count of blown fuses are those of the farthest-first rule, which brief.stet states separately. Something goes dark exactly when a fuse blows.
+- **The tree** (wiring.stet). Tracing a stall back to the generator follows its cords. Each fuse is checked once, farthest first. No edit makes a loop or a loose plug. Moving a plug, adding a cord and setting a rating each do that and nothing else. Removing a cord hands its plugs to the outlet that fed it, and leaves the rest alone.
+- **The verdict** (market.stet). A drawing is accepted exactly when it has the real blackout for every lineup, and otherwise the verdict names a lineup that it gets wrong. A lineup is the busiest exactly when it stays lit and none that stays lit brings more visitors. Each of the three prizes counts as one lantern.
+- **The night** (game.stet). The notebook holds only true results, with no lineup twice. Until the opening, a new lineup is recorded exactly when a stall is on and there's a spare in hand, and each fuse that it blows takes a spare while any are left. The spares are the budget less what the notebook cost, and never below zero. Redrawing changes only the drawing, and opening only adds the verdict.
+- **Every move** (game.stet), which is any method of Game, even one that's added later. None changes the buried market or the budget, alters an earlier trial or gives a spare back. Once the market is open, none changes anything.
+- **Auntie** (game.stet). Until the opening, she answers exactly those who have two spares. A paid tip is a lineup that the drawing gets wrong, goes in the notebook, and takes exactly two. She only approves a right drawing, and takes nothing for that or if the notebook already contradicts the drawing.
+- **Dealing** (nights.stet). A market has its night's number of stalls and of cords, and its longest chain has the night's depth.
+- **Resuming** (progress.stet). Replaying a night's saved moves gives the very game that was saved, if its lineups had only that market's stalls. Saving one night leaves the others alone. This stops short of the JSON and the browser's storage, and holds within one version of the page.
+- **Asking first** (app.stet). The page only opens a market after a yes to a question, or to resume one that was open. This relies on Stet's experimental model of pages.
 
 ## What's only checked or tested
 
-- **Each market is checked as it's dealt** (nights.stet). A solver that sees only what a player would (survey.stet) has to find an accepted drawing with three spares left. It makes more free trials than a person would care to. That dealing finishes is only tested.
-- **Tracing a cord back to the generator** is code that the claims share with the rules. It's tested against a separate, recursive model.
-- **Everything on the page** is only tested: its words and figures, the count of lanterns and of blown fuses, the diagram's layout, dragging, keys, Undo, Auntie's tips, saving, two tabs, and fitting a phone.
+- **Each market is checked as it's dealt** (nights.stet). A solver that sees only what a player would (survey.stet) has to find an accepted drawing with three spares left. It makes more free trials than a person would care to. That the check is right is tested, by having the solver win each night's markets under the game's own rules. That dealing finishes is only tested.
+- **That a number deals the same market in every version** is tested on 101 markets of each night (known_markets.tests), and by loading a week as the first version saved it (play.tests).
+- **That brief.stet says what the brief means** can't be proved. The blackouts and blown fuses are also tested against a recursive model (model.tests), on up to eight stalls and four cords.
+- **The rest of the page** is only tested: that each control makes the right move, its words and figures, that they give nothing away before a trial, the diagram's layout, dragging, keys, Undo, storage, keeping a best score from one market to the next, two tabs, and fitting a phone. Page tests play and win all six nights.
+- **That nothing panics** is only tested.
 - No test hears the sounds or watches the animations.
 
-A saved night is a market's number and the moves made in it. So a change to how markets are dealt would change games that are under way, and needs a new storage key in play.stet.
+A saved night is a market's number and the moves made in it. So a change to how markets are dealt, or to a night's spares, would change games that are under way, and needs a new storage key in play.stet.
 
 ## Stet's parts
 
