@@ -1,5 +1,5 @@
 import test_tabs { css, open_tab }
-import ./player { draw_monday, open_with, try_out }
+import ./player { draw_monday, open_with, set_fuse, try_out }
 
 with test_tabs
 
@@ -40,6 +40,15 @@ test "a game that's under way isn't thrown out without asking" {
     tab.click(answer)
     expect tab.count(css(".amps")) == trials
   }
+}
+
+test "a drawing that has only its main fuse set isn't thrown out without asking" {
+  tab = open_tab("/")
+  set_fuse(tab, "Generator", "10")
+  tab.click("Monday: choose a night")
+  tab.click("Deal a new market")
+  tab.click("Cancel")
+  expect tab.value("Generator fuse, in amps") == "10"
 }
 
 test "the sound stays off once it's been turned off" {
