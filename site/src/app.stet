@@ -19,6 +19,11 @@ import ./switchboard { Switchboard }
 claim before play.open_market() { dialog.confirm returned true }
 claim never uses Game.open except [play.open_market, Progress.resumed]
 
+// Nor can leaving a market be undone, so that takes a yes too, unless there's nothing to lose.
+claim before play.deal_again() {
+  dialog.confirm(title: "Leave this market?") returned true or Game.is_under_way returned false
+}
+
 view Page() {
   <div class="market dark" on.keydown={keys.press(event)}>
     <main class="stage">

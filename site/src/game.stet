@@ -61,6 +61,13 @@ pub fn Game.new(take market: Market, budget: Size) -> Game {
 
 pub fn Game.is_over(self) -> Bool { @verdict is not none }
 
+// Whether leaving now would lose anything that the player has done and not finished.
+pub fn Game.is_under_way(self) -> Bool {
+  claim result == (@verdict is none and self != Game(@market, @budget))
+
+  not @is_over() and (@notebook.size > 0 or @drawing.cords.size > 0)
+}
+
 pub fn Game.trial_of(self, lineup: Lineup) -> Trial? {
   claim (result is none) == every trial in @notebook { trial.lineup != lineup }
   claim if result is some(trial) { @notebook.has(trial) and trial.lineup == lineup }

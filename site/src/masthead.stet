@@ -1,33 +1,13 @@
 // The title, the menu of nights, and the buttons for sound and help.
 import icons { Icon }
-import widgets/dialog
 import widgets/floating
 import widgets/menus
 import ./help { Help }
+import ./leaving
 import ./nights { Night }
 import ./play
 import ./results { Lantern }
 import ./sound
-
-action ask_and_deal() {
-  skip if running
-
-  is_under_way =
-    not play.game.is_over() and (play.game.notebook.size > 0 or play.game.drawing.cords.size > 0)
-  if is_under_way {
-    detail = "This market's notebook and drawing will be thrown away."
-    if not await dialog.confirm(
-      "Leave this market?",
-      detail: detail,
-      accept: "Leave it",
-      is_destructive: true,
-    ) {
-      return
-    }
-  }
-
-  play.deal_again()
-}
 
 pub view Masthead() {
   var shows_help = false
@@ -45,7 +25,7 @@ pub view Masthead() {
         <Icon name={icons.moon_star}/>{play.night.label}<Icon name={icons.chevron_down}/>
       }
       for night in Night.all { <NightItem night={night}/> }
-      <menus.MenuItem on.click={ask_and_deal()}>
+      <menus.MenuItem on.click={leaving.ask_and_deal()}>
         <Icon name={icons.shuffle}/>"Deal a new market"
       </menus.MenuItem>
     </menus.Menu>

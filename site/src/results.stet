@@ -1,4 +1,5 @@
 // The three lanterns that a night can win, and why each was won or lost.
+import ./leaving
 import ./lineup { Lineup }
 import ./market { Verdict }
 import ./play
@@ -16,7 +17,7 @@ pub view Results(verdict: Verdict) {
   <section class="results" id="results" tabindex="-1" aria-label="Results">
     <div class="top">
       <h2 class="score">"{cheer(verdict.lanterns())} {verdict.lanterns()} of 3 lanterns."</h2>
-      <button on.click={play.deal_again()}>"Another {play.night.label}"</button>
+      <button on.click={leaving.ask_and_deal()}>"Another {play.night.label}"</button>
       if play.night.next() is some(next) {
         <button class="primary" on.click={play.go_to(next)}>"On to {next.label}"</button>
       }
