@@ -40,3 +40,8 @@ pub fn open_with(tab: BrowserTab, wanted: [Str]) {
   tab.click("Open the market")
   tab.click("Open up")
 }
+
+pub fn ask_to_deal(tab: BrowserTab) {
+  tab.click("Monday: choose a night")
+  tab.click("Deal a new market")
+}
