@@ -2,7 +2,14 @@
 //
 // Generator (10 A) ─┬─ Ices (6 A, 8 visitors)
 //                   └─ Cord (7 A) ── Noodles (2 A, 2), Popcorn (3 A, 5), Arcade (4 A, 3)
-import test_tabs { BrowserTab, css, role }
+import test_tabs { BrowserTab, css, open_tab, role }
+
+// With no sound to make, a test can stay in the simulated browser, which is much quicker.
+pub fn open_muted() -> BrowserTab {
+  tab = open_tab("/")
+  tab.store(:local, "night-market.muted", "true")
+  tab
+}
 
 // Leaves just these stalls switched on.
 pub fn pick(tab: BrowserTab, wanted: [Str]) {
@@ -44,4 +51,24 @@ pub fn open_with(tab: BrowserTab, wanted: [Str]) {
 pub fn ask_to_deal(tab: BrowserTab) {
   tab.click("Monday: choose a night")
   tab.click("Deal a new market")
+}
+
+// Each kind of thing that a player can do to a night that's under way.
+pub type Deed = flip | try_lineup | ask_auntie | redraw | open | deal
+
+pub fn perform(tab: BrowserTab, deed: Deed) {
+  match deed {
+    :flip => tab.click("Arcade")
+    :try_lineup => tab.click("Power on")
+    :ask_auntie => tab.click("Ask Auntie")
+    :redraw => tab.click("Add a cord")
+    :open => {
+      tab.click("Open the market")
+      tab.click("Open up")
+    }
+    :deal => {
+      ask_to_deal(tab)
+      tab.click("Leave it")
+    }
+  }
 }
