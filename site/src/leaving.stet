@@ -19,3 +19,10 @@ pub action ask_and_deal() {
 
   play.deal_again()
 }
+
+// If another tab changes the game, the question is no longer about what would be thrown away.
+task withdraw_question {
+  restart on play.sitting
+
+  ask_and_deal.stop()
+}
