@@ -1,5 +1,5 @@
 import test_tabs { css, open_tab }
-import ./player { draw_monday, open_with, try_out }
+import ./player { draw_monday, open_muted, open_with, try_out }
 
 with test_tabs
 
@@ -26,6 +26,17 @@ test "two tabs share one notebook, and neither undoes or opens over the other's 
   expect not first.is_visible("Open up") and first.is_disabled("Undo")
   expect first.texts(css(".amps")) == ["11", "9"] and second.count(css(".box")) == 2
   expect first.texts(css(".spares-left")) == ["5 spare fuses"]
+}
+
+test "a tab that hasn't heard of another's trial and score doesn't save over them" {
+  tab = open_muted()
+  newer = `{"nights":[{"night":"monday","moves":[{"lineup":{"bits":15},"is_tip":false}],"best":3}]}`
+  tab.store(:local, "night-market.week", newer, is_heard: false)
+  tab.click("Ices")
+  tab.reload()
+  expect tab.texts(css(".amps")) == ["15"] and tab.texts(css(".spares-left")) == ["6 spare fuses"]
+  tab.click("Monday: choose a night")
+  expect tab.is_visible("Monday, 3 of 3 lanterns")
 }
 
 test "the page plays on when what's saved is damaged, or nothing can be saved" {
