@@ -1,5 +1,5 @@
 import test_tabs { css, open_tab }
-import ./player { draw_monday, open_muted, open_with, try_out }
+import ./player { Deed, draw_monday, open_muted, open_with, perform, try_out }
 
 with test_tabs
 
@@ -37,6 +37,23 @@ test "a tab that hasn't heard of another's trial and score doesn't save over the
   expect tab.texts(css(".amps")) == ["15"] and tab.texts(css(".spares-left")) == ["6 spare fuses"]
   tab.click("Monday: choose a night")
   expect tab.is_visible("Monday, 3 of 3 lanterns")
+}
+
+test "no move in a tab that's behind saves over what it missed, and each makes it catch up" {
+  set_time_limit(120s)
+  (ahead, behind) = (open_muted(browser: "elsewhere"), open_muted())
+  for tab in [ahead, behind] { tab.click("Add a cord") }
+
+  // Each deed has a turn at being missed, and a turn at coming next.
+  turn = each(0..Deed.all.size)
+  perform(ahead, Deed.all.reversed()[turn])
+  newer = ahead.stored(:local, "night-market.week") else panic("every move is saved")
+  behind.store(:local, "night-market.week", newer, is_heard: false)
+  perform(behind, Deed.all[turn])
+
+  expect behind.stored(:local, "night-market.week") == newer
+  ahead.reload()
+  expect behind.screen() == ahead.screen()
 }
 
 test "the page plays on when what's saved is damaged, or nothing can be saved" {

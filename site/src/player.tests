@@ -5,8 +5,8 @@
 import test_tabs { BrowserTab, css, open_tab, role }
 
 // With no sound to make, a test can stay in the simulated browser, which is much quicker.
-pub fn open_muted() -> BrowserTab {
-  tab = open_tab("/")
+pub fn open_muted(browser: Str = "tab") -> BrowserTab {
+  tab = open_tab("/", browser: browser)
   tab.store(:local, "night-market.muted", "true")
   tab
 }
