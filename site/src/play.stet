@@ -35,11 +35,15 @@ pub live seen = if @game.is_over() {
   @game.trial_of(@switches)?.seen
 }
 
-fn save() {
-  latest = @progress.updated(@game, @switches)
-  @progress = latest
-  @saved_week.change(it => it.keep(latest))
+// A tab that has missed another's save catches up instead, and returns false.
+fn store(latest: Progress) -> Bool {
+  known = @progress
+  is_kept = @saved_week.change(it => it.keep(latest, known))
+  if is_kept { @progress = latest } else { catch_up() }
+  is_kept
 }
+
+fn save() { _ = store(@progress.updated(@game, @switches)) }
 
 fn resume(saved: Progress) {
   @progress = saved
@@ -64,8 +68,8 @@ pub fn go_to(chosen: Night) {
 }
 
 pub fn deal_again() {
-  resume(Progress { night: @night, number: @progress.number +% 1, best: @progress.best })
-  save()
+  next = Progress { night: @night, number: @progress.number +% 1, best: @progress.best }
+  if store(next) { resume(next) }
 }
 
 pub fn set_switches(lineup: Lineup) {

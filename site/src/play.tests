@@ -56,6 +56,31 @@ test "no move in a tab that's behind saves over what it missed, and each makes i
   expect behind.screen() == ahead.screen()
 }
 
+test "a move still counts if all that a tab has missed is in another night" {
+  tab = open_muted()
+  week = `{"nights":[{"night":"friday","best":2}]}`
+  tab.store(:local, "night-market.week", week, is_heard: false)
+  tab.click("Power on")
+  expect tab.is_visible("That cost nothing. Can it take more?")
+  tab.reload()
+  tab.click("Monday: choose a night")
+  expect tab.texts(css(".amps")) == ["8"] and tab.is_visible("Friday, 2 of 3 lanterns")
+}
+
+test "a tab whose saves have begun to fail isn't taken for one that's behind" {
+  tab = open_muted()
+  tab.click("Power on")
+  tab.set_storage_full(true)
+  try_out(tab, ["Ices"])
+  try_out(tab, ["Noodles"])
+  expect tab.texts(css(".amps")) == ["2", "6", "8"]
+  perform(tab, :deal)
+  tab.set_storage_full(false)
+  try_out(tab, ["Noodles"])
+  tab.reload()
+  expect tab.texts(css(".amps")) == ["3"]
+}
+
 test "the page plays on when what's saved is damaged, or nothing can be saved" {
   tab = open_tab("/")
   tab.store(

@@ -34,14 +34,20 @@ fn first_visit(night: Night) -> Progress {
   Progress { night, switches: Lineup.first(if night == :monday { 2 } else { 0 }) }
 }
 
-pub fn Week.keep(edit self, progress: Progress) {
-  claim identical(@progress(progress.night), progress)
+// `known` is the night as the caller last saw it. If another tab has changed that night since, its
+// work stays, and this returns false.
+pub fn Week.keep(edit self, progress: Progress, known: Progress) -> Bool {
+  claim result == ((old self).progress(progress.night) == known)
+  claim if result { identical(@progress(progress.night), progress) }
+  claim if not result { identical(self, old self) }
   claim every other: Night {
     other == progress.night or identical(@progress(other), (old self).progress(other))
   }
 
+  if @progress(progress.night) != known { return false }
   @nights.retain(saved => saved.night != progress.night)
   @nights.push(progress)
+  true
 }
 
 // Whether the game is in this market, with this night's spares and no stall that isn't there.
