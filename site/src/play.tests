@@ -137,3 +137,13 @@ test "a trial and a tip are each saved at once, so a reload doesn't refund them"
   tab.reload()
   expect tab.texts(css(".spares-left")) == ["4 spare fuses"]
 }
+
+test "a saved score that nobody could win isn't shown, and doesn't hide a real one" {
+  tab = open_muted()
+  tab.store(:local, "night-market.week", `{"nights":[{"night":"monday","best":99}]}`)
+  tab.click("Monday: choose a night")
+  tab.click("Monday, 0 of 3 lanterns")
+  open_with(tab, ["Ices"])
+  tab.click("Monday: choose a night")
+  expect tab.is_visible("Monday, 1 of 3 lanterns")
+}
