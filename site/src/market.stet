@@ -104,8 +104,10 @@ pub fn Market.judge(self, drawing: Wiring, lineup: Lineup) -> Verdict {
   Verdict { lineup, mistake: @mistake_in(drawing), stayed_lit, is_busiest, busiest }
 }
 
-// The score, out of three.
-pub fn Verdict.lanterns(self) -> Int {
+// A score, with one lantern for each prize.
+pub type Lanterns = Int where 0 <= it <= 3
+
+pub fn Verdict.lanterns(self) -> Lanterns {
   claim result == Int(@mistake is none) + Int(@stayed_lit) + Int(@is_busiest)
 
   [@mistake is none, @stayed_lit, @is_busiest].count(is_won => is_won)

@@ -2,6 +2,7 @@
 import storage
 import ./game { Advice, Game }
 import ./lineup { Lineup, Place }
+import ./market { Lanterns }
 import ./nights { Night }
 import ./progress { Progress, Week }
 import ./sound
@@ -59,7 +60,7 @@ fn catch_up() {
   if saved != @progress { resume(saved) }
 }
 
-pub fn best_on(other: Night) -> Int { @saved_week.value.progress(other).best }
+pub fn best_on(other: Night) -> Lanterns { @saved_week.value.progress(other).best }
 
 pub fn go_to(chosen: Night) {
   if chosen == @night { return }

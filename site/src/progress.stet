@@ -66,7 +66,7 @@ spec fn Progress.records(self, game: Game) -> Bool {
 }
 
 pub fn Progress.updated(self, game: Game, switches: Lineup) -> Progress {
-  claim result.best >= @best
+  claim result.best >= @best and 0 <= result.best <= 3
   claim result.night == @night and result.number == @number and result.switches == switches
   claim if @is_for(game) { result.records(game) }
 
