@@ -60,7 +60,7 @@ fn catch_up() {
   if saved != @progress { resume(saved) }
 }
 
-pub fn best_on(other: Night) -> Lanterns { @saved_week.value.progress(other).best }
+pub fn best_on(other: Night) -> Lanterns { @saved_week.value.progress(other).best_score() }
 
 pub fn go_to(chosen: Night) {
   if chosen == @night { return }
@@ -69,7 +69,7 @@ pub fn go_to(chosen: Night) {
 }
 
 pub fn deal_again() {
-  next = Progress { night: @night, number: @progress.number +% 1, best: @progress.best }
+  next = Progress { night: @night, number: @progress.number +% 1, best: @progress.best_score() }
   if store(next) { resume(next) }
 }
 

@@ -3,6 +3,7 @@
 import json { Json }
 import ./game { Game }
 import ./lineup { Lineup }
+import ./market { Lanterns }
 import ./nights { Night, deal }
 import ./wiring { Wiring }
 
@@ -65,8 +66,15 @@ spec fn Progress.records(self, game: Game) -> Bool {
     and @opened_with == game.verdict?.lineup
 }
 
+// A score that nobody could win counts for nothing. Refusing to read it would lose the whole week.
+pub fn Progress.best_score(self) -> Lanterns { Lanterns.of(@best) else 0 }
+
 pub fn Progress.updated(self, game: Game, switches: Lineup) -> Progress {
-  claim result.best >= @best and 0 <= result.best <= 3
+  // No score that was won is lost, and none is made up.
+  spec won = game.verdict?.lanterns() else 0
+  claim won <= result.best <= 3 and (result.best == won or result.best == @best)
+  claim if @best <= 3 { result.best >= @best }
+
   claim result.night == @night and result.number == @number and result.switches == switches
   claim if @is_for(game) { result.records(game) }
 
@@ -76,7 +84,7 @@ pub fn Progress.updated(self, game: Game, switches: Lineup) -> Progress {
     drawing: game.drawing,
     switches,
     opened_with: game.verdict?.lineup,
-    best: max(@best, game.verdict?.lanterns() else 0),
+    best: max(@best_score(), game.verdict?.lanterns() else 0),
   }
 }
 
