@@ -94,3 +94,16 @@ test "each plug hangs under its own stall, and the buried cords are counted" {
     expect (stall.x + stall.width / 2.0 - plug.x - plug.width / 2.0).abs() < 1.0
   }
 }
+
+test "a rating that's typed just before a finger drags a plug goes into the drawing" {
+  tab = open_tab("/")
+  tab.resize(390, 900)
+  tab.click("Add a cord")
+  tab.type("Cord A fuse, in amps", "1")
+  tab.finger_down(plug_of("Noodles"), 14, 14)
+  tab.finger_move(css(".box.outlet-a"), 40, 20)
+  tab.finger_up()
+  expect tab.texts(css(".guidance")) == ["It predicts a blackout at Noodles."]
+  tab.reload()
+  expect tab.value("Cord A fuse, in amps") == "1"
+}
