@@ -1,4 +1,4 @@
-import test_tabs { css, open_tab }
+import test_tabs { BrowserTab, css, open_tab }
 import ./player { draw_monday, move_plug, pick, plug_of, set_fuse }
 
 with test_tabs
@@ -106,4 +106,44 @@ test "a rating that's typed just before a finger drags a plug goes into the draw
   expect tab.texts(css(".guidance")) == ["It predicts a blackout at Noodles."]
   tab.reload()
   expect tab.value("Cord A fuse, in amps") == "1"
+}
+
+type Grip = mouse_drag | clicks | keys | taps | finger_drag
+
+fn move_by(tab: BrowserTab, grip: Grip) {
+  (plug, box) = (plug_of("Noodles"), css(".box.outlet-a"))
+  match grip {
+    :mouse_drag => tab.drag(plug, box)
+    :clicks => move_plug(tab, "Noodles", "Cord A")
+    :keys => {
+      tab.press_in(plug, "enter")
+      tab.press_in("Plug into Cord A", "enter")
+    }
+    :taps => {
+      tab.tap(plug)
+      tab.tap("Plug into Cord A")
+    }
+    :finger_drag => {
+      tab.finger_down(plug, 14, 14)
+      tab.finger_move(box, 40, 20)
+      tab.finger_up()
+    }
+  }
+}
+
+test "however a plug is moved, a rating that was being typed is saved, as the step before" {
+  set_time_limit(120s)
+  tab = open_tab("/")
+  tab.resize(390, 900)
+  tab.click("Add a cord")
+  for turn, grip in Grip.all {
+    amps = "{turn + 1}"
+    tab.type("Cord A fuse, in amps", amps)
+    move_by(tab, grip)
+    expect tab.is_visible("Noodles plug, in Cord A")
+    tab.click("Undo")
+    tab.reload()
+    expect tab.is_visible("Noodles plug, in Generator")
+    expect tab.value("Cord A fuse, in amps") == amps
+  }
 }
