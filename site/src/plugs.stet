@@ -40,11 +40,15 @@ fn in_diagram(pointer: dragging.Point) -> Point? {
   }
 }
 
+fn focus(plug: Plug) {
+  Window.focus_match(".plug", @plan.wires.find_where(wire => wire.plug == plug) else return)
+}
+
 // The button that was pressed goes away, so the focus returns to the plug.
 fn plug_by_press(outlet: Outlet) {
   plug = sketch.held else return
   sketch.plug_into(outlet)
-  Window.focus_match(".plug", @plan.wires.find_where(wire => wire.plug == plug) else return)
+  focus(plug)
 }
 
 pub view Plugs() {
@@ -98,6 +102,8 @@ pub view Plugs() {
         style.top="{@plan.percent(spot.y)}%"
         style.margin-top="{if wire.plug is :cord(_) and not is_dragged { box_height } else { 0.0 }}px"
         on.pointerdown={
+          // A typed rating only counts once it loses the focus, and a finger's drag won't take it.
+          focus(wire.plug)
           @was_dragged = false
           @drag.begin(wire.plug, event.handle, on_handle: true)
         }
