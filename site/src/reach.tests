@@ -1,6 +1,9 @@
 // Whether each control can be reached, with nothing lying over it.
 import json
+import random
 import test_tabs { BrowserTab, css, open_tab }
+import ./lineup { Lineup }
+import ./player { plug_of }
 import ./progress { Progress, Week }
 import ./wiring { Outlet, Wiring }
 
@@ -33,4 +36,39 @@ test "on a phone, a cord can be removed when another's plug hangs just above its
   tab.pointer_down()
   tab.pointer_up()
   expect tab.texts(css(".box .title")) == ["Generator", "Cord B"]
+}
+
+// Eight stalls and four cords, plugged in at random.
+fn tangle(seed: Int) -> Wiring {
+  var rng = random.new(seed), drawing = Wiring(8, 20)
+  for count in 1..=4 {
+    drawing.add_cord(Outlet.all[count], 10)
+    drawing.plug_in(:cord(Outlet.all[count]), Outlet.all[rng.below(count)])
+  }
+
+  for place in 0..8 { drawing.plug_in(:stall(place), Outlet.all[rng.below(5)]) }
+  drawing
+}
+
+// Pointing fails if something else is in the way.
+fn expect_uncovered(tab: BrowserTab, target: Str) {
+  box = tab.bounding_box(target)
+  tab.point_at(target, box.width / 2.0, box.height / 2.0)
+}
+
+test "no control of a cord is covered, in tangled drawings on narrow screens" {
+  set_time_limit(240s)
+  tab = open_still(340, 900)
+  for seed in 0..9 {
+    tab.resize([340, 390, 700][seed % 3], 900)
+    drawing = tangle(seed)
+    load(tab, Progress { night: :saturday, drawing, switches: Lineup.first(8) })
+    expect tab.count(css(".box")) == 5 and not tab.overflows_horizontally(css("html"))
+    for cord, _ in drawing.cords {
+      expect_uncovered(tab, plug_of(cord.label))
+      for verb in ["Remove", "Weaker fuse in", "Stronger fuse in"] {
+        expect_uncovered(tab, "{verb} {cord.label}")
+      }
+    }
+  }
 }
