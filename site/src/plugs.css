@@ -20,6 +20,8 @@
 
 /* This makes a larger target for a finger. */
 .plug::before { content: ""; position: absolute; inset: -2px -9px -14px }
+/* Below a cord's plug, that would cover the next row's Remove button. */
+.of-cord::before { bottom: -2px }
 .plug :global(svg) { rotate: 180deg }
 .plug:hover { scale: 1.15 }
 .plug[aria-pressed="true"] { z-index: 4; background: white; box-shadow: 0 0 16px white; scale: 1.2; transition: none }

@@ -96,6 +96,7 @@ pub view Plugs() {
       }
       <button
         class="plain plug outlet-{wire.outlet.name}"
+        class.of-cord={wire.plug is :cord(_)}
         aria-label="{owner(wire.plug)} plug, in {wire.outlet.label}"
         aria-pressed={is_held}
         style.left="{spot.x}%"
