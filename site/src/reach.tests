@@ -3,6 +3,7 @@ import json
 import random
 import test_tabs { BrowserTab, css, open_tab }
 import ./lineup { Lineup }
+import ./nights { deal }
 import ./player { plug_of }
 import ./progress { Progress, Week }
 import ./wiring { Outlet, Wiring }
@@ -71,4 +72,12 @@ test "no control of a cord is covered, in tangled drawings on narrow screens" {
       }
     }
   }
+}
+
+test "the generator's fuse comes out from under the toolbar when the Tab key reaches it" {
+  tab = open_still(1280, 800)
+  load(tab, Progress { night: :friday, drawing: deal(:friday, 1).wiring })
+  tab.press_in(css(".stall:last-child"), "tab")
+  expect tab.is_focused("Weaker fuse in Generator")
+  expect not tab.bounding_box(css(":focus")).overlaps(tab.bounding_box(css(".toolbar")))
 }
