@@ -5,7 +5,7 @@ import test_tabs { BrowserTab, css, open_tab }
 import ./lineup { Lineup }
 import ./nights { deal }
 import ./player { plug_of }
-import ./progress { Progress, Week }
+import ./progress { Move, Progress, Week }
 import ./wiring { Outlet, Wiring }
 
 with test_tabs
@@ -80,4 +80,27 @@ test "the generator's fuse comes out from under the toolbar when the Tab key rea
   tab.press_in(css(".stall:last-child"), "tab")
   expect tab.is_focused("Weaker fuse in Generator")
   expect not tab.bounding_box(css(":focus")).overlaps(tab.bounding_box(css(".toolbar")))
+}
+
+test "nothing that the Tab key reaches is under a sticky bar, going forward or back" {
+  set_time_limit(240s)
+  tab = open_still(1280, 800)
+
+  // The drawing is too deep for the window, and the trials too many for the notebook.
+  pairs = Lineup.all(7).filter(lineup => lineup.places().size == 2)
+  moves = pairs.map(lineup => Move { lineup, is_tip: false })
+  drawing = deal(:friday, 1).wiring
+  load(tab, Progress { night: :friday, moves, drawing, switches: Lineup.first(7) })
+
+  tab.focus("How to play")
+  for (key, end) in [("tab", "Open the market"), ("shift+tab", "How to play")] {
+    while not tab.is_focused(end) {
+      tab.press(key)
+      focused = tab.bounding_box(css(":focus"))
+      for (beneath, bar) in [(".diagram :focus", css(".toolbar")), ("tbody :focus", css("th"))] {
+        if tab.count(css(beneath)) == 0 { continue }
+        expect not tab.bounding_boxes(bar).any(box => box.overlaps(focused))
+      }
+    }
+  }
 }
