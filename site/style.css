@@ -38,6 +38,9 @@ button.primary { background: var(--amber); color: #2b1700; font-weight: 700 }
   padding: 8px;
 }
 
+/* A control that gets the focus is scrolled clear of the strip, even when that has wrapped. */
+.diagram :is(button, input) { scroll-margin-bottom: 8rem }
+
 .toolbar .caption { flex: 1 1 340px; color: #cdb9b9; font-size: .875rem; line-height: 1.3 }
 .toolbar h2 { color: var(--moonlight); font-size: 1rem }
 

@@ -19,7 +19,8 @@ h2 { font-size: 1.25rem }
 .first-page ol { display: grid; gap: 12px; margin: 16px 0 8px; padding-left: 22px }
 .first-page li::marker, .first-page b { color: #a32f1c; font-weight: 700 }
 
-.pages { position: relative; overflow: auto; scrollbar-width: thin }
+/* A row that gets the focus is scrolled clear of the headings. */
+.pages { position: relative; overflow: auto; scrollbar-width: thin; scroll-padding-top: 70px }
 table { display: table; width: 100%; margin: 0; border-collapse: collapse }
 th, td { padding: 1px 2px; border-bottom: 1px solid var(--border); font-size: 13px; text-align: center; vertical-align: middle }
 th { position: sticky; top: 0; z-index: 1; height: 30px; background: var(--paper); font-size: 12px; white-space: nowrap }

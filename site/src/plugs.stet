@@ -1,5 +1,6 @@
 // The plugs that lie over the drawing. One is moved by dragging it to a box, or by pressing it and
 // then the box.
+import browser
 import icons { Icon }
 import page
 import extra/sortable/dragging
@@ -40,15 +41,16 @@ fn in_diagram(pointer: dragging.Point) -> Point? {
   }
 }
 
-fn focus(plug: Plug) {
-  Window.focus_match(".plug", @plan.wires.find_where(wire => wire.plug == plug) else return)
+// A typed rating only counts once it loses the focus, and a finger's drag doesn't take that.
+fn finish_typing() {
+  if document.query_selector("input:focus") is some(field) { field.blur() }
 }
 
 // The button that was pressed goes away, so the focus returns to the plug.
 fn plug_by_press(outlet: Outlet) {
   plug = sketch.held else return
   sketch.plug_into(outlet)
-  focus(plug)
+  Window.focus_match(".plug", @plan.wires.find_where(wire => wire.plug == plug) else return)
 }
 
 pub view Plugs() {
@@ -103,8 +105,7 @@ pub view Plugs() {
         style.top="{@plan.percent(spot.y)}%"
         style.margin-top="{if wire.plug is :cord(_) and not is_dragged { box_height } else { 0.0 }}px"
         on.pointerdown={
-          // A typed rating only counts once it loses the focus, and a finger's drag won't take it.
-          focus(wire.plug)
+          finish_typing()
           @was_dragged = false
           @drag.begin(wire.plug, event.handle, on_handle: true)
         }

@@ -104,3 +104,16 @@ test "nothing that the Tab key reaches is under a sticky bar, going forward or b
     }
   }
 }
+
+test "a plug that's pressed near the bottom of the window stays under the finger" {
+  tab = open_still(390, 900)
+  tab.click("Add a cord")
+  before = tab.bounding_box(plug_of("Cord A"))
+  tab.resize(390, before.y.to_int_clamped(0, 900) + 50)
+
+  // A step scrolls to its target, so this one goes by the plug's place on the page.
+  tab.finger_down(css("html"), before.x + 14.0, before.y + 14.0)
+  expect tab.bounding_box(plug_of("Cord A")).overlaps(before)
+  tab.finger_up()
+  expect tab.count(css(".socket")) == 1
+}
