@@ -16,7 +16,7 @@ import ./switchboard { Switchboard }
 
 // Opening can't be undone, so no button, key or task does it without a yes. A saved night that was
 // open is only opened again.
-claim before play.open_market() { dialog.confirm returned true }
+claim before play.open_market() { dialog.confirm(title: "Open the market?") returned true }
 claim never uses Game.open except [play.open_market, Progress.resumed]
 
 // Nor can leaving a market be undone, so that takes a yes too, unless there's nothing to lose.

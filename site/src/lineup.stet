@@ -75,6 +75,9 @@ pub fn Lineup.toggled(self, place: Place) -> Lineup {
 }
 
 pub fn Lineup.places(self) -> List<Place> {
+  claim every place: Place { result.has(place) == @has(place) }
+  claim every at in 1..result.size { result[at - 1] < result[at] }
+
   var places = List<Place>()
   for place in 0..max_stalls {
     if @has(place) { places.push(place) }
