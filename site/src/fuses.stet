@@ -1,4 +1,6 @@
 // What happens when the power comes on.
+must only panic explicitly
+
 import ./lineup { Lineup, Place }
 import ./stalls { Stall, draw_of, total_draw }
 

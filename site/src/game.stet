@@ -1,8 +1,10 @@
 // One night's play: the trials, the spare fuses that they use up, the drawing and the opening.
+must only panic explicitly
+
 import ./fuses { power_up }
 import ./lineup { Lineup }
 import ./market { Market, Sighting, Verdict }
-import ./stalls { Stall, total_draw }
+import ./stalls { total_draw }
 import ./wiring { Wiring, max_rating }
 
 // What Auntie charges for a tip, in spare fuses.
@@ -50,16 +52,16 @@ pub type Game {
   }
 
 // The drawing starts with no cords, and a main fuse that would carry everything.
-fn blank_drawing(stalls: [Stall]) -> Wiring {
-  everything = total_draw(stalls, Lineup.first(stalls.size))
-  Wiring(stalls.size, everything.clamp(1, max_rating))
+fn blank_drawing(market: Market) -> Wiring {
+  everything = total_draw(market.stalls, Lineup.first(market.stalls.size))
+  Wiring(market.stalls.size, everything.clamp(1, max_rating))
 }
 
 pub fn Game.new(take market: Market, budget: Size) -> Game {
   claim identical(result.market, market) and result.budget == budget and result.spares == budget
   claim result.notebook.is_empty() and result.drawing.cords.size == 0 and not result.is_over()
 
-  drawing = blank_drawing(market.stalls)
+  drawing = blank_drawing(market)
   Game { market, budget, spares: budget, drawing }
 }
 
@@ -69,7 +71,7 @@ pub fn Game.is_over(self) -> Bool { @verdict is not none }
 pub fn Game.is_under_way(self) -> Bool {
   claim result == (@verdict is none and self != Game(@market, @budget))
 
-  not @is_over() and (@notebook.size > 0 or @drawing != blank_drawing(@market.stalls))
+  not @is_over() and (@notebook.size > 0 or @drawing != blank_drawing(@market))
 }
 
 pub fn Game.trial_of(self, lineup: Lineup) -> Trial? {

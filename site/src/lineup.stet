@@ -1,4 +1,6 @@
 // Sets of stalls. A stall is known by its place along the street, counted from 0.
+must only panic explicitly
+
 import json { Json }
 
 pub const max_stalls = 8

@@ -1,4 +1,6 @@
 // A market with its buried wiring, and how an answer to it is judged.
+must only panic explicitly
+
 import ./brief
 import ./fuses { Fuse, Outcome, power_up }
 import ./lineup { Lineup, Place }

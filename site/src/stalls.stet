@@ -1,4 +1,6 @@
 // What the player knows about each stall.
+must only panic explicitly
+
 import ./lineup { Lineup }
 
 pub table Trade | label: Str {

@@ -1,4 +1,6 @@
 // A tree of extension cords. The buried wiring and the player's drawing are both of this type.
+must only panic explicitly
+
 import json { Json }
 import ./fuses { Fuse }
 import ./lineup { Lineup, Place, max_stalls }
