@@ -78,6 +78,7 @@ pub fn Lineup.toggled(self, place: Place) -> Lineup {
 
 pub fn Lineup.places(self) -> List<Place> {
   claim every place: Place { result.has(place) == @has(place) }
+  claim result.is_empty() == @is_empty()
   claim every at in 1..result.size { result[at - 1] < result[at] }
 
   var places = List<Place>()

@@ -11,6 +11,8 @@ pub data Survey { drawing: Wiring, fuses_blown: Int }
 // Tries lineups from the lightest up, skipping those that are known to blow. Each blackout is then
 // a new fuse, at the least load that blows it. The drawing may be wrong, so the caller checks it.
 pub fn survey(stalls: [Stall], switch_on: fn(Lineup) -> Sighting) -> Survey? {
+  claim terminates
+
   var known = List<Fuse>(), fuses_blown = 0
   for lineup in Lineup.all(stalls.size).sorted_by(lineup => total_draw(stalls, lineup)) {
     if known.any(fuse => total_draw(stalls, lineup.among(fuse.stalls)) > fuse.rating) { continue }
@@ -23,6 +25,8 @@ pub fn survey(stalls: [Stall], switch_on: fn(Lineup) -> Sighting) -> Survey? {
     var sharing = with_cordmates(lineup, known)
     var unsure = Lineup.first(stalls.size).without(sharing)
     while not unsure.is_empty() {
+      decreases unsure.bits
+
       witnesses = pick_witnesses(stalls, unsure, known, load)
       again = switch_on(lineup.plus(witnesses))
       fuses_blown += again.blown
@@ -38,6 +42,8 @@ pub fn survey(stalls: [Stall], switch_on: fn(Lineup) -> Sighting) -> Survey? {
 
 // These stalls, and all that are known to share a fuse with one of them.
 fn with_cordmates(lineup: Lineup, known: [Fuse]) -> Lineup {
+  claim lineup.without(result).is_empty() and result.is_empty() == lineup.is_empty()
+
   var found = lineup
   for fuse in known {
     if not fuse.stalls.among(lineup).is_empty() { found = found.plus(fuse.stalls) }
@@ -48,8 +54,12 @@ fn with_cordmates(lineup: Lineup, known: [Fuse]) -> Lineup {
 
 // At least one stall, and as many more as are too light to blow anything by themselves.
 fn pick_witnesses(stalls: [Stall], unsure: Lineup, known: [Fuse], load: Int) -> Lineup {
+  claim unsure.is_empty() or not result.among(unsure).is_empty()
+
   var picked = Lineup {}
-  for place in unsure.places() {
+  for at, place in unsure.places() {
+    invariant if at == 0 { picked.is_empty() } else { not picked.among(unsure).is_empty() }
+
     if with_cordmates(picked, known).has(place) { continue }
     more = picked.plus(Lineup.only(place))
     if picked.is_empty() or total_draw(stalls, more) < load { picked = more }
