@@ -15,6 +15,16 @@ It's written in Stet, whose pages are experimental, and has only been tried in C
     stet prove          # proves the claims
     stet release        # writes the site to site/dist
 
+## Questions for the owner
+
+The brief is silent on these. Please settle the first three before a release, since each can lose a player's work.
+
+1. **Should a damaged save cost the whole week?** If any night in it can't be read, all six start afresh, with no notice. The page could say so, or keep the nights that it can read.
+2. **Should saves outlast a crash?** A browser that's killed can lose its last minute of moves. Stet's `:unsent` storage would keep them, but existing saves would have to be moved there.
+3. **Should a rating count while it's being typed?** It counts on Enter or on leaving its field, so a reload before then loses it. Counting each key would put a 1 in the drawing on the way to 12.
+4. **Is a market fair if it takes this much patience?** The solver that vouches for each one makes about 13 trials on Monday and 120 on Saturday, most of them free. Dealing could limit that, but it would change the markets.
+5. **Does cheating matter?** A market's number gives everyone the same market, and editing the save can refund spares or claim three lanterns. Stopping that would take a server.
+
 ## The rules
 
 From the brief:
@@ -29,8 +39,10 @@ Decided here, where the brief is silent:
 - A trial shows which stalls went dark and how many fuses blew. A drawing is judged on the dark stalls alone.
 - "Busiest" means the most visitors with no blackout. Each stall's crowd is shown, and a tie wins.
 - The player is told how many cords are buried. A drawing may have up to four, with ratings from 1 to 99.
-- A trial needs one spare in hand, even if it goes on to blow two. Opening needs none, and can't be undone.
+- A trial needs one spare in hand, even if it goes on to blow several. Opening needs none, and can't be undone.
 - For two spares, Auntie adds a trial that the drawing gets wrong. She only answers someone who has two, and takes nothing if the drawing is right or the notebook already contradicts it.
+- Dealing a new market asks first if the old one is unopened and has a trial or any change to its drawing. Only the night's best score is kept. A saved score that isn't from 0 to 3 counts as 0.
+- Tabs share each night. When one changes it, the others follow, forget their Undo and withdraw any question. A tab that has missed a change drops its next move and catches up.
 
 ## What's proved
 
@@ -44,16 +56,17 @@ These hold for every market, wiring and lineup, in any call that returns. The fi
 - **Every move** (game.stet), which is any method of Game, even one that's added later. None changes the buried market or the budget, alters an earlier trial or gives a spare back. Once the market is open, none changes anything.
 - **Auntie** (game.stet). Until the opening, she answers exactly those who have two spares. A paid tip is a lineup that the drawing gets wrong, goes in the notebook, and takes exactly two. She only approves a right drawing, and takes nothing for that or if the notebook already contradicts the drawing.
 - **Dealing** (nights.stet). A market has its night's number of stalls and of cords, and its longest chain has the night's depth.
-- **Resuming** (progress.stet). Replaying a night's saved moves gives the very game that was saved, if its lineups had only that market's stalls. Saving one night leaves the others alone. This stops short of the JSON and the browser's storage, and holds within one version of the page.
-- **Asking first** (app.stet). The page only opens a market after a yes to a question, or to resume one that was open. This relies on Stet's experimental model of pages.
+- **Resuming** (progress.stet). Replaying a night's saved moves gives the very game that was saved, if its lineups had only that market's stalls. Saving one night leaves the others alone, and is refused exactly when that night differs from the version that the tab says it last saw. Within a market, a score that's won is kept, and none is made up. This stops short of the JSON and the browser's storage, and holds within one version of the page.
+- **Asking first** (app.stet). The page only opens a market after a yes to "Open the market?", or to resume one that was open. Its command to deal again only runs after a yes to "Leave this market?", or on finding a game that's finished or just as it was dealt. This relies on Stet's experimental model of pages.
+- **No slips in the rules.** No index, range or sum goes out of bounds in the code of lineup.stet, stalls.stet, fuses.stet, wiring.stet, market.stet or game.stet.
 
 ## What's only checked or tested
 
-- **Each market is checked as it's dealt** (nights.stet). A solver that sees only what a player would (survey.stet) has to find an accepted drawing with three spares left. It makes more free trials than a person would care to. That the check is right is tested, by having the solver win each night's markets under the game's own rules. That dealing finishes is only tested.
+- **Each market is checked as it's dealt** (nights.stet). A solver that sees only what a player would (survey.stet) has to find an accepted drawing with three spares left. It makes more free trials than a person would care to. That the check is right is tested, by having the solver win each night's markets under the game's own rules. Each survey is proved to end, but that dealing ever finds a market is only tested.
 - **That a number deals the same market in every version** is tested on 101 markets of each night (known_markets.tests), and by loading a week as the first version saved it (play.tests).
 - **That brief.stet says what the brief means** can't be proved. The blackouts and blown fuses are also tested against a recursive model (model.tests), on up to eight stalls and four cords.
-- **The rest of the page** is only tested: that each control makes the right move, its words and figures, that they give nothing away before a trial, the diagram's layout, dragging, keys, Undo, storage, keeping a best score from one market to the next, two tabs, and fitting a phone. Page tests play and win all six nights.
-- **That nothing panics** is only tested.
+- **The rest of the page** is only tested: that each control makes the right move, its words and figures, that they give nothing away before a trial, the diagram's layout, dragging, keys, Undo, storage, keeping a best score from one market to the next, two tabs, that a yes is about the game that's there now, fitting a phone, and that no control is covered. Page tests play and win all six nights.
+- **That nothing else panics** is only tested.
 - No test hears the sounds or watches the animations.
 
 A saved night is a market's number and the moves made in it. So a change to how markets are dealt, or to a night's spares, would change games that are under way, and needs a new storage key in play.stet.
