@@ -1,3 +1,4 @@
+import ./layout { arrange }
 import ./wiring { Outlet }
 
 type Step = attempt(Lineup) | ask | add_cord(Outlet) | open(Lineup)
@@ -20,4 +21,13 @@ test "any game resumes just as it was" (steps: List<Step>) {
 
   text = json.encode(start.updated(played, Lineup {}))
   expect json.try_decode<Progress>(text)?.resumed() == played
+}
+
+test "whatever a saved night holds, it resumes as a game that the page can draw" (saved: Progress) {
+  resumed = saved.resumed()
+  stalls = resumed.market.stalls
+  expect arrange(resumed.drawing).wires.size == stalls.size + resumed.drawing.cords.size
+  for lineup in resumed.notebook.map(trial => trial.lineup) + [saved.resumed_switches()] {
+    expect lineup.places().all(place => place < stalls.size)
+  }
 }
