@@ -15,16 +15,6 @@ It's written in Stet, whose pages are experimental, and has only been tried in C
     stet prove          # proves the claims
     stet release        # writes the site to site/dist
 
-## Questions for the owner
-
-The brief is silent on these. Please settle the first three before a release, since each can lose a player's work.
-
-1. **Should a damaged save cost the whole week?** If any night in it can't be read, all six start afresh, with no notice. The page could say so, or keep the nights that it can read.
-2. **Should saves outlast a crash?** A browser that's killed can lose its last minute of moves. Stet's `:unsent` storage would keep them, but existing saves would have to be moved there.
-3. **Should a rating count while it's being typed?** It counts on Enter or on leaving its field, so a reload before then loses it. Counting each key would put a 1 in the drawing on the way to 12.
-4. **Is a market fair if it takes this much patience?** The solver that vouches for each one makes about 13 trials on Monday and 120 on Saturday, most of them free. Dealing could limit that, but it would change the markets.
-5. **Does cheating matter?** A market's number gives everyone the same market, and editing the save can refund spares or claim three lanterns. Stopping that would take a server.
-
 ## The rules
 
 From the brief:
@@ -32,6 +22,11 @@ From the brief:
 - Loads and ratings are whole numbers, and a fuse blows only when its load exceeds its rating.
 - Fuses farthest from the generator are checked first.
 - Any drawing that gives the same blackouts as the real wiring is accepted.
+
+Settled by the owner:
+
+- A typed rating counts only on Enter or on leaving its field, so a reload before then loses it.
+- A market is fair if a patient player can win it within the night's spares, however many free trials that takes.
 
 Decided here, where the brief is silent:
 
@@ -43,6 +38,11 @@ Decided here, where the brief is silent:
 - For two spares, Auntie adds a trial that the drawing gets wrong. She only answers someone who has two, and takes nothing if the drawing is right or the notebook already contradicts it.
 - Dealing a new market asks first if the old one is unopened and has a trial or any change to its drawing. Only the night's best score is kept. A saved score that isn't from 0 to 3 counts as 0.
 - Tabs share each night. When one changes it, the others follow, forget their Undo and withdraw any question. A tab that has missed a change drops its next move and catches up.
+
+## Limits
+
+- Saves are in the browser's local storage, so a browser that's killed can lose its last minute of moves.
+- A player can edit their own save, to refund spares or claim lanterns. That doesn't matter, and nothing stops it.
 
 ## What's proved
 
