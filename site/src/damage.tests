@@ -1,6 +1,10 @@
 // What the page does with a save that's damaged.
+import json
 import test_tabs { BrowserTab, css }
+import ./nights { Night }
 import ./player { open_muted }
+import ./progress { Week }
+import ./samples { played }
 
 with test_tabs
 
@@ -58,4 +62,38 @@ test "if nothing can be read, a notice says that the week starts afresh" {
 test "there's no notice on a first visit, or for a sound save" {
   expect not has_notice(open_muted(browser: "new"))
   expect not has_notice(open_saved(each(week_of([]), week_of([won_monday]))))
+}
+
+// Each way to spoil a night's text, and whether that leaves its name to be read.
+table Harm     | sound: Str             | spoiled: Str            | leaves_name: Bool {
+  wrong_type   | `"is_tip":false`       | `"is_tip":"x"`          | true
+  out_of_range | `"main_rating":20`     | `"main_rating":0`       | true
+  cord_loop    | `"source":"generator"` | `"source":"a"`          | true
+  lost_field   | `,"is_tip":false`      | ""                      | true
+  field_twice  | `"number":1`           | `"number":1,"number":1` | true
+  lost_bracket | `"moves":[`            | `"moves":`              | true
+  lost_quote   | `"number"`             | `"number`               | true
+  stray_brace  | `,"number"`            | `},"number"`            | true
+  unknown_name | `day"`                 | `"`                     | false
+  lost_start   | `{"night":`            | ""                      | false
+}
+
+test "whichever night is damaged, and however, the others are saved again just as they were" {
+  set_time_limit(120s)
+  (victim, harm) = (Night.all[each(0..Night.all.size)], Harm.all[each(0..Harm.all.size)])
+  entries = Night.all.map(night => {
+    entry = json.encode(played(night))
+    if night == victim { entry.replace(harm.sound, harm.spoiled) } else { entry }
+  })
+
+  tab = open_muted()
+  tab.store(:local, week_key, week_of([entries.join(",")]))
+  named = "Part of the save couldn't be read. {victim.label} starts afresh."
+  expect tab.is_visible(if harm.leaves_name { named } else { part_notice })
+
+  for _ in 0..2 { tab.click("Ices") }
+  saved = json.decode<Week>(tab.stored(:local, week_key) else panic("every move is saved"))
+  for night in Night.all {
+    expect (saved.progress(night) == played(night)) == (night != victim)
+  }
 }

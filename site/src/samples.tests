@@ -1,4 +1,7 @@
-// A small market that the tests of the rules share.
+// A small market and a saved night, which tests share.
+import ./lineup { Lineup }
+import ./nights { Night }
+import ./progress { Move, Progress }
 import ./stalls { Stall }
 import ./wiring { Wiring }
 
@@ -21,4 +24,12 @@ pub fn chain() -> Wiring {
   wiring.plug_in(:stall(1), :b)
   wiring.plug_in(:stall(2), :a)
   wiring
+}
+
+// A night that has a trial, a drawing and lanterns to lose.
+pub fn played(night: Night) -> Progress {
+  var drawing = Wiring(night.stalls, 20)
+  drawing.add_cord(:a, 5)
+  lineup = Lineup.first(night.stalls)
+  Progress { night, moves: [Move { lineup, is_tip: false }], drawing, best: 1 + Int(night) % 3 }
 }
