@@ -25,6 +25,8 @@ From the brief:
 
 Settled by the owner:
 
+- If the save is damaged, every night that can be read carries on as it was, with its best score, and one that can't starts afresh. Damage to one night never costs another a trial, a drawing or a lantern.
+- A notice tells of the damage, and can be dismissed. It names each night that starts afresh, if its name can be read, and says that the week does if no night can be. There's none on a first visit, for a sound save, or once a move has replaced the damaged text. Damage that arrives while a tab is open is treated the same way.
 - A typed rating counts only on Enter or on leaving its field, so a reload before then loses it.
 - A market is fair if a patient player can win it within the night's spares, however many free trials that takes.
 
@@ -37,6 +39,8 @@ Decided here, where the brief is silent:
 - A trial needs one spare in hand, even if it goes on to blow several. Opening needs none, and can't be undone.
 - For two spares, Auntie adds a trial that the drawing gets wrong. She only answers someone who has two, and takes nothing if the drawing is right or the notebook already contradicts it.
 - Dealing a new market asks first if the old one is unopened and has a trial or any change to its drawing. Only the night's best score is kept. A saved score that isn't from 0 to 3 counts as 0.
+- A night still counts as readable when the JSON around it is broken or cut short, if its own text is as the page wrote it. A field that's missing or misspelled takes its default, if it has one, and isn't counted as damage.
+- Dismissing the notice saves nothing, so it comes back after a reload, or for different damage. Choosing a night isn't a move. The text that a move replaces is kept under `night-market.week.unread`.
 - Tabs share each night. When one changes it, the others follow, forget their Undo and withdraw any question. A tab that has missed a change drops its next move and catches up.
 
 ## Limits
@@ -57,6 +61,7 @@ These hold for every market, wiring and lineup, in any call that returns. The fi
 - **Auntie** (game.stet). Until the opening, she answers exactly those who have two spares. A paid tip is a lineup that the drawing gets wrong, goes in the notebook, and takes exactly two. She only approves a right drawing, and takes nothing for that or if the notebook already contradicts the drawing.
 - **Dealing** (nights.stet). A market has its night's number of stalls and of cords, and its longest chain has the night's depth.
 - **Resuming** (progress.stet). Replaying a night's saved moves gives the very game that was saved, if its lineups had only that market's stalls. Saving one night leaves the others alone, and is refused exactly when that night differs from the version that the tab says it last saw. Within a market, a score that's won is kept, and none is made up. This stops short of the JSON and the browser's storage, and holds within one version of the page.
+- **A damaged save** (salvage.stet). A save that reads as a whole, and has a night, is taken just as it is. Once any other has been split into nights, exactly those that can be read are kept, and damage is recorded exactly when one can't be or the list was broken. Saving a night clears that record. The splitting, the names and the notice are only tested.
 - **Asking first** (app.stet). The page only opens a market after a yes to "Open the market?", or to resume one that was open. Its command to deal again only runs after a yes to "Leave this market?", or on finding a game that's finished or just as it was dealt. This relies on Stet's experimental model of pages.
 - **No slips in the rules.** No index, range or sum goes out of bounds in the code of lineup.stet, stalls.stet, fuses.stet, wiring.stet, market.stet or game.stet.
 
@@ -64,6 +69,7 @@ These hold for every market, wiring and lineup, in any call that returns. The fi
 
 - **Each market is checked as it's dealt** (nights.stet). A solver that sees only what a player would (survey.stet) has to find an accepted drawing with three spares left. It makes more free trials than a person would care to. That the check is right is tested, by having the solver win each night's markets under the game's own rules. Each survey is proved to end, but that dealing ever finds a market is only tested.
 - **That a number deals the same market in every version** is tested on 101 markets of each night (known_markets.tests), and by loading a week as the first version saved it (play.tests).
+- **That damage to one night costs no other** is tested with a character lost, changed or added at every place in a save, with a save cut short at every length (salvage.tests), and on the page with ten kinds of damage to each night (damage.tests).
 - **That brief.stet says what the brief means** can't be proved. The blackouts and blown fuses are also tested against a recursive model (model.tests), on up to eight stalls and four cords.
 - **The rest of the page** is only tested: that each control makes the right move, its words and figures, that they give nothing away before a trial, the diagram's layout, dragging, keys, Undo, storage, keeping a best score from one market to the next, two tabs, that a yes is about the game that's there now, fitting a phone, and that no control is covered. Page tests play and win all six nights.
 - **That nothing else panics** is only tested.
@@ -73,6 +79,6 @@ A saved night is a market's number and the moves made in it. So a change to how 
 
 ## Stet's parts
 
-The page uses the starter's look, icons, dialog, menus, tabs, tooltips, shortcuts, extra/undo and extra/sortable's dragging. The notebook uses extra/data_table's state and sorting under its own markup, since the stock table's columns were too wide for the panel, and its cards on a phone made trials hard to compare.
+The page uses the starter's look, icons, dialog, menus, tabs, toasts, tooltips, shortcuts, extra/undo and extra/sortable's dragging. The notebook uses extra/data_table's state and sorting under its own markup, since the stock table's columns were too wide for the panel, and its cards on a phone made trials hard to compare.
 
-It leaves out extra/tree_view, because the wiring is drawn as cords that hang from the stalls and not as an outline. It leaves out extra/zoomable because the whole diagram fits a phone's width, and toasts because news stays on the switchboard.
+It leaves out extra/tree_view, because the wiring is drawn as cords that hang from the stalls and not as an outline. It leaves out extra/zoomable because the whole diagram fits a phone's width. The only toast is the notice of a damaged save, since the game's news stays on the switchboard.

@@ -1,6 +1,7 @@
 import widgets/dialog { ConfirmDialog }
 import widgets/tooltips { Tooltips }
 import ./auntie { Auntie }
+import ./damage { DamageNotice }
 import ./editor { Editor }
 import ./excavation { Excavation }
 import ./game { Game }
@@ -41,6 +42,7 @@ view Page() {
         <Opening/>
       }
     </aside>
+    <DamageNotice/>
     <ConfirmDialog/>
     <Tooltips/>
   </div>

@@ -1,6 +1,6 @@
 // What the page does with a save that's damaged.
 import json
-import test_tabs { BrowserTab, css }
+import test_tabs { BrowserTab, css, wait }
 import ./nights { Night }
 import ./player { open_muted }
 import ./progress { Week }
@@ -80,20 +80,86 @@ table Harm     | sound: Str             | spoiled: Str            | leaves_name:
 
 test "whichever night is damaged, and however, the others are saved again just as they were" {
   set_time_limit(120s)
-  (victim, harm) = (Night.all[each(0..Night.all.size)], Harm.all[each(0..Harm.all.size)])
-  entries = Night.all.map(night => {
-    entry = json.encode(played(night))
-    if night == victim { entry.replace(harm.sound, harm.spoiled) } else { entry }
-  })
-
   tab = open_muted()
-  tab.store(:local, week_key, week_of([entries.join(",")]))
+  victim = Night.all[each(0..Night.all.size)]
   named = "Part of the save couldn't be read. {victim.label} starts afresh."
-  expect tab.is_visible(if harm.leaves_name { named } else { part_notice })
+  (week, entry) = (json.encode(Week { nights: Night.all.map(played) }), json.encode(played(victim)))
+  for harm in Harm.all {
+    tab.store(:local, week_key, week.replace(entry, entry.replace(harm.sound, harm.spoiled)))
+    expect tab.is_visible(if harm.leaves_name { named } else { part_notice })
 
+    for _ in 0..2 { tab.click("Ices") }
+    saved = json.decode<Week>(tab.stored(:local, week_key) else panic("every move is saved"))
+    for night in Night.all {
+      expect (saved.progress(night) == played(night)) == (night != victim)
+    }
+  }
+}
+
+test "the notice names just the nights that start afresh, each once and in the week's order" {
+  bad_tuesday = `{ "best": "x", "night": "tuesday" }`
+  (entries, expected) = each(
+    (
+      "{bad_friday},{won_monday},7,{bad_tuesday},{bad_friday}",
+      "Part of the save couldn't be read. Tuesday and Friday start afresh.",
+    ),
+    (bad_friday.replace("friday", "monday") + ",{won_monday}", "{part_notice}"),
+    ("{bad_friday}", "The save of Friday couldn't be read, so the week starts afresh."),
+    ("7", "{week_notice}"),
+  )
+
+  expect open_saved(week_of([entries])).is_visible(expected)
+}
+
+test "the notice stays until it's dismissed, and comes back for new damage" {
+  damaged = week_of([won_monday, bad_friday])
+  tab = open_saved(damaged)
+  wait(10m)
+  expect tab.is_visible(friday_notice)
+  tab.click(each("Got it", "Dismiss"))
+  expect not has_notice(tab) and tab.stored(:local, week_key) == damaged
+  tab.store(:local, week_key, damaged.replace("x", "y"))
+  expect tab.is_visible(friday_notice)
+}
+
+test "two tabs both tell of damage to the night in play, until either makes a move" {
+  (first, second) = (open_muted(), open_muted())
+  first.click("Power on")
+  first.store(
+    :local,
+    week_key,
+    `{"nights":[{"night":"monday","moves":0},{"night":"friday","best":2}]}`,
+  )
+  for tab in [first, second] { expect has_notice(tab) and tab.count(css(".amps")) == 0 }
+  second.click("Ices")
+  expect not has_notice(first) and not has_notice(second)
+  first.click("Monday: choose a night")
+  expect first.is_visible("Friday, 2 of 3 lanterns")
+}
+
+test "a tab that hasn't heard of damage to its night tells of it when its move is dropped" {
+  tab = open_muted()
+  tab.click("Power on")
+  damaged = each("[", `{"nights":[{"night":"monday","moves":0},{"night":"friday","best":2}]}`)
+  tab.store(:local, week_key, damaged, is_heard: false)
+  tab.click("Ices")
+  expect has_notice(tab) and tab.stored(:local, week_key) == damaged
+}
+
+test "damaged text is set aside when a move replaces it" {
+  damaged = each("[", week_of([won_monday, bad_friday]), week_of([won_monday, `{"night":"fri`]))
+  tab = open_saved(damaged)
   for _ in 0..2 { tab.click("Ices") }
-  saved = json.decode<Week>(tab.stored(:local, week_key) else panic("every move is saved"))
-  for night in Night.all {
-    expect (saved.progress(night) == played(night)) == (night != victim)
+  expect tab.stored(:local, "{week_key}.unread") == damaged
+}
+
+test "on a laptop, the notice lies over nothing but the notebook" {
+  tab = open_muted()
+  tab.resize(1366, 680)
+  tab.store(:local, week_key, "[")
+  wait(1s)
+  toast = tab.bounding_box(css(".toast"))
+  for part in tab.bounding_boxes(css(".stage, .auntie, .opening")) {
+    expect not toast.overlaps(part)
   }
 }

@@ -5,11 +5,16 @@ import ./lineup { Lineup, Place }
 import ./market { Lanterns }
 import ./nights { Night }
 import ./progress { Progress, Week }
+import ./salvage { read_week }
 import ./sound
 import ./stalls { total_crowd, total_draw }
 import ./wiring { Wiring }
 
-live saved_week = storage.slot("night-market.week", Week {}, on.outside_change: catch_up())
+const week_key = "night-market.week"
+
+live saved_week =
+  storage.slot(week_key, Week {}, from_text: text => read_week(text), on.outside_change: catch_up())
+
 live last_night = storage.slot("night-market.night", Night.monday)
 
 // This night as it was last saved or loaded.
@@ -24,6 +29,7 @@ pub var sitting = 0
 // Whether the power has only just come on, as opposed to being looked up in the notebook.
 pub var is_fresh = false
 
+pub live week = @saved_week.value
 pub live night = @progress.night
 pub live stalls = @game.market.stalls
 pub live load = total_draw(@stalls, @switches)
@@ -39,7 +45,10 @@ pub live seen = if @game.is_over() {
 // A tab that has missed another's save catches up instead, and returns false.
 fn store(latest: Progress) -> Bool {
   known = @progress
-  is_kept = @saved_week.change(it => it.keep(latest, known))
+  (damage, is_kept) = @saved_week.change(it => (copy it.damage, it.keep(latest, known)))
+
+  // The slot only sets aside text that its reader refuses, and read_week refuses none.
+  if damage is some(found) { _ = Storage.set(:local, "{week_key}.unread", found.text) }
   if is_kept { @progress = latest } else { catch_up() }
   is_kept
 }
@@ -56,15 +65,15 @@ fn resume(saved: Progress) {
 
 // Another tab has saved, perhaps in this same night.
 fn catch_up() {
-  saved = @saved_week.value.progress(@night)
+  saved = @week.progress(@night)
   if saved != @progress { resume(saved) }
 }
 
-pub fn best_on(other: Night) -> Lanterns { @saved_week.value.progress(other).best_score() }
+pub fn best_on(other: Night) -> Lanterns { @week.progress(other).best_score() }
 
 pub fn go_to(chosen: Night) {
   if chosen == @night { return }
-  resume(@saved_week.value.progress(chosen))
+  resume(@week.progress(chosen))
   @last_night.set(chosen)
 }
 

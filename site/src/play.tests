@@ -58,8 +58,8 @@ test "no move in a tab that's behind saves over what it missed, and each makes i
 
 test "a move still counts if all that a tab has missed is in another night" {
   tab = open_muted()
-  week = `{"nights":[{"night":"friday","best":2}]}`
-  tab.store(:local, "night-market.week", week, is_heard: false)
+  newer = `{"nights":[{"night":"friday","best":2}]}`
+  tab.store(:local, "night-market.week", newer, is_heard: false)
   tab.click("Power on")
   expect tab.is_visible("That cost nothing. Can it take more?")
   tab.reload()

@@ -20,11 +20,15 @@ pub data Progress {
   best: Int = 0,
 }
 
-pub data Week { nights: List<Progress> = [] }
+// Saved text that couldn't all be read. `lost` has the nights that it names and that start afresh.
+pub data Damage { text: Text, lost: List<Night> }
+
+// `damage` is found as the week is read, and is never saved.
+pub data Week { nights: List<Progress> = [], damage: Damage? = none }
 
 pub Move is Json
 pub Progress is Json
-pub Week is Json
+pub Week is Json { skip damage }
 
 pub fn Week.progress(self, night: Night) -> Progress {
   @nights.first_where(saved => saved.night == night) else first_visit(night)
@@ -39,7 +43,10 @@ fn first_visit(night: Night) -> Progress {
 // work stays, and this returns false.
 pub fn Week.keep(edit self, progress: Progress, known: Progress) -> Bool {
   claim result == ((old self).progress(progress.night) == known)
-  claim if result { identical(@progress(progress.night), progress) }
+  claim if result {
+    identical(@progress(progress.night), progress) and @damage is none
+  }
+
   claim if not result { identical(self, old self) }
   claim every other: Night {
     other == progress.night or identical(@progress(other), (old self).progress(other))
@@ -48,6 +55,7 @@ pub fn Week.keep(edit self, progress: Progress, known: Progress) -> Bool {
   if @progress(progress.night) != known { return false }
   @nights.retain(saved => saved.night != progress.night)
   @nights.push(progress)
+  @damage = none
   true
 }
 

@@ -4,7 +4,10 @@ import ./market { Sighting }
 import ./stalls { Stall, total_draw }
 
 pub fn names(stalls: [Stall], lineup: Lineup) -> Text {
-  labels = lineup.places().map(place => "{stalls[place].trade.label}")
+  series(lineup.places().map(place => "{stalls[place].trade.label}"))
+}
+
+pub fn series(labels: [Text]) -> Text {
   last = labels.last() else return "nothing"
   if labels.size == 1 { last } else { "{labels[..labels.size - 1].join(", ")} and {last}" }
 }

@@ -1,0 +1,30 @@
+// The notice that the save is damaged.
+import widgets/toasts { ToastList }
+import ./play
+import ./progress { Week }
+import ./words
+
+fn notice(week: Week) -> Text? {
+  lost = (try week.damage).lost
+  names = words.series(lost.map(night => "{night.label}"))
+  if week.nights.is_empty() {
+    save = if lost.is_empty() { "The save" } else { "The save of {names}" }
+    return "{save} couldn't be read, so the week starts afresh."
+  }
+
+  subject = if lost.is_empty() { "Any night in that part" } else { names }
+  verb = if lost.size > 1 { "start" } else { "starts" }
+  "Part of the save couldn't be read. {subject} {verb} afresh."
+}
+
+pub view DamageNotice() {
+  // A toast that has a button goes when its caller stops, so this one can't outlast its damage.
+  task tell {
+    restart on play.week.damage
+
+    text = notice(play.week) else return
+    _ = await toasts.show_with_button(text, "Got it", kind: :warning, duration: 0s)
+  }
+
+  <ToastList class="notices"/>
+}
