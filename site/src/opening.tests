@@ -1,5 +1,5 @@
-import test_tabs { css, open_tab }
-import ./player { draw_monday, open_with, pick, set_fuse, try_out }
+import test_tabs { BrowserTab, css, open_tab }
+import ./player { draw_monday, open_muted, open_with, pick, set_fuse, try_out }
 
 with test_tabs
 
@@ -54,4 +54,22 @@ test "no key changes the lineup or the drawing while the question is up" {
   tab.click("Open up")
   expect tab.texts(css(".score")) == ["A perfect night! 3 of 3 lanterns."]
   expect tab.count(css(".amps")) == 0
+}
+
+fn promise(tab: BrowserTab) -> Text { tab.texts(css(".opening .lineup"))[0] }
+
+test "a lineup is only said to bring its visitors once it has held, and never once it has blown" {
+  tab = open_muted()
+  pick(tab, ["Noodles", "Ices", "Popcorn", "Arcade"])
+  untried = promise(tab)
+  tab.click("Power on")
+  expect promise(tab) == "This lineup blows a fuse"
+  expect untried == "This lineup would bring 18 visitors if it holds"
+  tab.reload()
+  expect promise(tab) == "This lineup blows a fuse" and tab.is_enabled("Open the market")
+
+  pick(tab, ["Ices", "Popcorn"])
+  expect promise(tab) == "This lineup would bring 13 visitors if it holds"
+  tab.click("Power on")
+  expect promise(tab) == "This lineup brings 13 visitors"
 }
