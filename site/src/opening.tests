@@ -1,5 +1,6 @@
 import test_tabs { BrowserTab, css, open_tab }
 import ./player { draw_monday, open_muted, open_with, pick, set_fuse, try_out }
+import ./lineup { Lineup }
 
 with test_tabs
 
@@ -72,4 +73,46 @@ test "a lineup is only said to bring its visitors once it has held, and never on
   expect promise(tab) == "This lineup would bring 13 visitors if it holds"
   tab.click("Power on")
   expect promise(tab) == "This lineup brings 13 visitors"
+}
+
+// Leaves out each stall's own sign, and what the results say of the busiest lineup.
+fn speaks_of(tab: BrowserTab, crowd: Int) -> Bool {
+  parts = tab.texts(css(".stage > :not(.street), .market > :not(.stage), dialog"))
+  parts.any(part => part.replace("could have kept 13", "").contains(" {crowd} visitors"))
+}
+
+test "whatever the lineup, all that's said of its visitors goes by the notebook" {
+  set_time_limit(120s)
+  stalls = [("Noodles", 2), ("Ices", 8), ("Popcorn", 5), ("Arcade", 3)]
+  places = Lineup { bits: u8(each(1..16)) }.places()
+  crowd = places.sum(place => stalls[place].1)
+  tab = open_muted()
+  pick(tab, places.map(place => stalls[place].0))
+  expect_said(tab, "would bring {crowd} visitors if it holds")
+  tab.click("Not yet")
+
+  tab.click("Power on")
+  has_held = tab.texts(css(".blew")) == ["0"]
+  expect_said(tab, if has_held { "brings {crowd} visitors" } else { "blows a fuse" })
+  expect speaks_of(tab, crowd) == has_held
+  tab.click("Open up")
+  expect tab.count(css(".score")) == 1 and speaks_of(tab, crowd) == has_held
+}
+
+// Both beside the button and in its question, which is left up.
+fn expect_said(tab: BrowserTab, said: Str) {
+  expect promise(tab) == "This lineup {said}"
+  tab.click("Open the market")
+  expect tab.has_text(css("dialog"), "lineup {said}")
+}
+
+test "a blackout that Auntie put in the notebook counts, and one that's only drawn doesn't" {
+  tab = open_muted()
+  tab.click("Ask Auntie")
+  expect promise(tab) == "This lineup blows a fuse"
+  set_fuse(tab, "Generator", "1")
+  pick(tab, ["Ices"])
+  expect promise(tab) == "This lineup would bring 8 visitors if it holds"
+  tab.click("Power on")
+  expect promise(tab) == "This lineup brings 8 visitors"
 }
