@@ -27,6 +27,8 @@ Settled by the owner:
 
 - If the save is damaged, every night that can be read carries on as it was, with its best score, and one that can't starts afresh. Damage to one night never costs another a trial, a drawing or a lantern.
 - A notice tells of the damage, and can be dismissed. It names each night that starts afresh, if its name can be read, and says that the week does if no night can be. There's none on a first visit, for a sound save, or once a move has replaced the damaged text. Damage that arrives while a tab is open is treated the same way.
+- A lineup is only said to bring its visitors if the notebook shows that it held. If the notebook shows that it blew, the page says that it blows a fuse and promises no visitors, though the market can still open with it. Otherwise the page says how many it would bring if it holds.
+- Until the opening, what the page says of a lineup depends only on what the player can already see.
 - A typed rating counts only on Enter or on leaving its field, so a reload before then loses it.
 - A market is fair if a patient player can win it within the night's spares, however many free trials that takes.
 
@@ -37,6 +39,7 @@ Decided here, where the brief is silent:
 - "Busiest" means the most visitors with no blackout. Each stall's crowd is shown, and a tie wins.
 - The player is told how many cords are buried. A drawing may have up to four, with ratings from 1 to 99.
 - A trial needs one spare in hand, even if it goes on to blow several. Opening needs none, and can't be undone.
+- "Open the market?" speaks of visitors by the same rule as the line beside its button. The results give no count of visitors for an opening that had a blackout.
 - For two spares, Auntie adds a trial that the drawing gets wrong. She only answers someone who has two, and takes nothing if the drawing is right or the notebook already contradicts it.
 - Dealing a new market asks first if the old one is unopened and has a trial or any change to its drawing. Only the night's best score is kept. A saved score that isn't from 0 to 3 counts as 0.
 - A night still counts as readable when the JSON around it is broken or cut short, if its own text is as the page wrote it. A field that's missing or misspelled takes its default, if it has one, and isn't counted as damage.
@@ -58,6 +61,7 @@ These hold for every market, wiring and lineup, in any call that returns. The fi
 - **The verdict** (market.stet). A drawing is accepted exactly when it has the real blackout for every lineup, and otherwise the verdict names a lineup that it gets wrong. A lineup is the busiest exactly when it stays lit and none that stays lit brings more visitors. Each of the three prizes counts as one lantern.
 - **The night** (game.stet). The notebook holds only true results, with no lineup twice. Until the opening, a new lineup is recorded exactly when a stall is on and there's a spare in hand, and each fuse that it blows takes a spare while any are left. The spares are the budget less what the notebook cost, and never below zero. Redrawing changes only the drawing, and opening only adds the verdict.
 - **Every move** (game.stet), which is any method of Game, even one that's added later. None changes the buried market or the budget, alters an earlier trial or gives a spare back. Once the market is open, none changes anything.
+- **A lineup's visitors** (game.stet). Whether a lineup brings its crowd, blows a fuse or would bring its crowd if it holds is settled by the notebook and the stalls' crowds alone. One that's promised its crowd really stays lit, and one that's said to blow really does. Putting that into words is only tested.
 - **Auntie** (game.stet). Until the opening, she answers exactly those who have two spares. A paid tip is a lineup that the drawing gets wrong, goes in the notebook, and takes exactly two. She only approves a right drawing, and takes nothing for that or if the notebook already contradicts the drawing.
 - **Dealing** (nights.stet). A market has its night's number of stalls and of cords, and its longest chain has the night's depth.
 - **Resuming** (progress.stet). Replaying a night's saved moves gives the very game that was saved, if its lineups had only that market's stalls. Saving one night leaves the others alone, and is refused exactly when that night differs from the version that the tab says it last saw. Within a market, a score that's won is kept, and none is made up. This stops short of the JSON and the browser's storage, and holds within one version of the page.

@@ -4,7 +4,7 @@ must only panic explicitly
 import ./fuses { power_up }
 import ./lineup { Lineup }
 import ./market { Market, Sighting, Verdict }
-import ./stalls { total_draw }
+import ./stalls { total_crowd, total_draw }
 import ./wiring { Wiring, max_rating }
 
 // What Auntie charges for a tip, in spare fuses.
@@ -79,6 +79,29 @@ pub fn Game.trial_of(self, lineup: Lineup) -> Trial? {
   claim if result is some(trial) { @notebook.has(trial) and trial.lineup == lineup }
 
   @notebook.first_where(trial => trial.lineup == lineup)
+}
+
+// What the player can expect from opening with a lineup.
+pub type Prospect = brings(visitors: Int) | blows | would_bring(visitors: Int)
+
+pub fn Game.prospect(self, lineup: Lineup) -> Prospect {
+  // It goes by the notebook and the stalls' signs alone, so it gives nothing away.
+  spec crowd = total_crowd(@market.stalls, lineup)
+  claim every trial in @notebook {
+    if trial.lineup == lineup {
+      if trial.seen.blown == 0 { result == :brings(crowd) } else { result == :blows }
+    }
+  }
+
+  claim (result == :would_bring(crowd)) == every trial in @notebook { trial.lineup != lineup }
+
+  // No crowd is promised to a lineup that goes dark, and none that stays lit is warned against.
+  claim if result is :brings(_) { @market.supports(lineup) }
+  claim if result is :blows { not @market.supports(lineup) }
+
+  visitors = total_crowd(@market.stalls, lineup)
+  trial = @trial_of(lineup) else return :would_bring(visitors)
+  if trial.seen.blown == 0 { :brings(visitors) } else { :blows }
 }
 
 pub fn Game.can_try(self, lineup: Lineup) -> Bool {

@@ -7,11 +7,14 @@ import ./words
 
 // This only warns of what the player could have seen for themselves.
 fn last_word() -> Text {
-  var text =
-    "You'll open with {words.names(play.stalls, play.switches)}, for {play.crowd} visitors."
-  if (play.seen?.blown else 0) > 0 {
-    text.add(" Your notebook says that this lineup blows a fuse!")
-  } else if not play.game.predicted(play.switches).is_empty() {
+  var text = "You'll open with {words.names(play.stalls, play.switches)}."
+  text.add(match play.prospect {
+    :brings(visitors) => " This lineup brings {visitors} visitors."
+    :blows => " Your notebook says that this lineup blows a fuse!"
+    :would_bring(visitors) => " This lineup would bring {visitors} visitors if it holds."
+  })
+
+  if play.prospect is not :blows and not play.game.predicted(play.switches).is_empty() {
     text.add(" Your drawing says that this lineup blows a fuse!")
   }
 
@@ -52,7 +55,13 @@ pub view Opening() {
       if play.switches.is_empty() {
         "Switch on your busiest lineup to open."
       } else {
-        "This lineup brings " <b>"{play.crowd} visitors"</b>
+        match play.prospect {
+          :brings(visitors) => { "This lineup brings " <b>"{visitors} visitors"</b> }
+          :blows => { "This lineup " <b class="blackout">"blows a fuse"</b> }
+          :would_bring(visitors) => {
+            "This lineup would bring " <b>"{visitors} visitors"</b> " if it holds"
+          }
+        }
       }
     </p>
     <button disabled={play.switches.is_empty()} on.click={ask_and_open()}>

@@ -7,7 +7,7 @@ import ./nights { Night }
 import ./progress { Progress, Week }
 import ./salvage { read_week }
 import ./sound
-import ./stalls { total_crowd, total_draw }
+import ./stalls { total_draw }
 import ./wiring { Wiring }
 
 const week_key = "night-market.week"
@@ -33,7 +33,7 @@ pub live week = @saved_week.value
 pub live night = @progress.night
 pub live stalls = @game.market.stalls
 pub live load = total_draw(@stalls, @switches)
-pub live crowd = total_crowd(@stalls, @switches)
+pub live prospect = @game.prospect(@switches)
 
 // What the switches are known to do. Nothing is secret once the night is over.
 pub live seen = if @game.is_over() {

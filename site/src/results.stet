@@ -45,7 +45,11 @@ view LightsPrize(verdict: Verdict) {
     title={if verdict.stayed_lit { "The lights stayed on" } else { "There was a blackout" }}
     is_won={verdict.stayed_lit}
   >
-    "You opened for {total_crowd(play.stalls, verdict.lineup)} visitors with "
+    if verdict.stayed_lit {
+      "You opened for {total_crowd(play.stalls, verdict.lineup)} visitors with "
+    } else {
+      "You opened with "
+    }
     <ShowLineup lineup={verdict.lineup}/>
   </Prize>
 }
