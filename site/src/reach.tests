@@ -10,14 +10,14 @@ import ./wiring { Outlet, Wiring }
 
 with test_tabs
 
-fn open_still(width: Int, height: Int) -> BrowserTab {
+pub fn open_still(width: Int, height: Int) -> BrowserTab {
   tab = open_tab("/")
   tab.resize(width, height)
   tab.set_reduced_motion(true)
   tab
 }
 
-fn load(tab: BrowserTab, saved: Progress) {
+pub fn load(tab: BrowserTab, saved: Progress) {
   tab.store(:local, "night-market.week", json.encode(Week { nights: [saved] }))
   tab.store(:local, "night-market.night", json.encode(saved.night))
   tab.reload()
