@@ -1,9 +1,10 @@
 // What a small laptop has in view at once.
 import test_tabs { BrowserTab, css }
-import ./nights { deal }
-import ./player { move_plug, open_with }
-import ./progress { Progress }
-import ./reach { load, open_still }
+import ./lineup { Lineup }
+import ./nights { Night, deal }
+import ./player { move_plug, open_with, perform, plug_of }
+import ./progress { Move, Progress }
+import ./reach { expect_uncovered, load, open_still, tangle }
 
 with test_tabs
 
@@ -50,4 +51,46 @@ test "Saturday's real wiring is in view with the stalls, drawn and dug up" {
   expect_drawing_in_view(tab, 8, 5)
   open_with(tab, ["Ices"])
   expect_wiring_in_view(tab, 8, 5)
+}
+
+// The height of each label and control, which mustn't be shrunk to make room.
+fn sizes(tab: BrowserTab) -> List<F64> {
+  labels = ".lever, .name, .draw, .crowd, .title, .load, .diagram :is(button, input)"
+  tab.bounding_boxes(css(labels)).map(box => box.height.round())
+}
+
+test "on any night, a drawing up to three cords deep is all in view, uncovered and at full size" {
+  set_time_limit(240s)
+  tangles = List.filled_by(40, seed => tangle(seed))
+  drawings = Night.all.map(night => (night, deal(night, 2).wiring)) + [1, 2, 3].flat_map(depth => {
+    that_deep = tangles.filter(it => it.distance(it.farthest_first()[0]) == depth)
+    that_deep[..depth].map(drawing => (Night.saturday, drawing))
+  })
+
+  tab = open_still(width, height)
+  for (night, drawing) in drawings {
+    // A trial of every stall makes for long news, and shows the loads.
+    lineup = Lineup.first(night.stalls)
+    load(tab, Progress {
+      night,
+      drawing,
+      switches: lineup,
+      moves: [Move { lineup, is_tip: false }],
+    })
+
+    tab.resize(width, 1200)
+    full_size = sizes(tab)
+    tab.resize(width, height)
+    expect sizes(tab) == full_size
+    expect_drawing_in_view(tab, night.stalls, drawing.outlets().size)
+    expect_in_view(tab, ".name, .draw, .crowd, .rocker", 4 * night.stalls)
+    for cord, _ in drawing.cords {
+      for target in [plug_of(cord.label), "Remove {cord.label}"] { expect_uncovered(tab, target) }
+    }
+
+    perform(tab, :open)
+    expect_wiring_in_view(tab, night.stalls, night.cords + 1)
+    tab.click("Your drawing")
+    expect_wiring_in_view(tab, night.stalls, drawing.outlets().size)
+  }
 }

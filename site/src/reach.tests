@@ -40,7 +40,7 @@ test "on a phone, a cord can be removed when another's plug hangs just above its
 }
 
 // Eight stalls and four cords, plugged in at random.
-fn tangle(seed: Int) -> Wiring {
+pub fn tangle(seed: Int) -> Wiring {
   var rng = random.new(seed), drawing = Wiring(8, 20)
   for count in 1..=4 {
     drawing.add_cord(Outlet.all[count], 10)
@@ -52,7 +52,7 @@ fn tangle(seed: Int) -> Wiring {
 }
 
 // Pointing fails if something else is in the way.
-fn expect_uncovered(tab: BrowserTab, target: Str) {
+pub fn expect_uncovered(tab: BrowserTab, target: Str) {
   box = tab.bounding_box(target)
   tab.point_at(target, box.width / 2.0, box.height / 2.0)
 }
