@@ -29,6 +29,7 @@ Settled by the owner:
 - A notice tells of the damage, and can be dismissed. It names each night that starts afresh, if its name can be read, and says that the week does if no night can be. There's none on a first visit, for a sound save, or once a move has replaced the damaged text. Damage that arrives while a tab is open is treated the same way.
 - A lineup is only said to bring its visitors if the notebook shows that it held. If the notebook shows that it blew, the page says that it blows a fuse and promises no visitors, though the market can still open with it. Otherwise the page says how many it would bring if it holds.
 - Until the opening, what the page says of a lineup depends only on what the player can already see.
+- At 1366 by 680, with chains of up to three cords, Power on, the stalls and the whole drawing are in view together, readable and uncovered. Once it's dug up, so are the stalls and the whole wiring.
 - A typed rating counts only on Enter or on leaving its field, so a reload before then loses it.
 - A market is fair if a patient player can win it within the night's spares, however many free trials that takes.
 
@@ -49,6 +50,7 @@ Decided here, where the brief is silent:
 ## Limits
 
 - Saves are in the browser's local storage, so a browser that's killed can lose its last minute of moves.
+- On a laptop, the booths' pictures shrink to make room for a deep drawing. At 1366 by 680, a chain of four cords still needs scrolling, and a chain of three that's dug up comes into view once the top of the results is scrolled away.
 - A player can edit their own save, to refund spares or claim lanterns. That doesn't matter, and nothing stops it.
 
 ## What's proved
@@ -75,7 +77,7 @@ These hold for every market, wiring and lineup, in any call that returns. The fi
 - **That a number deals the same market in every version** is tested on 101 markets of each night (known_markets.tests), and by loading a week as the first version saved it (play.tests).
 - **That damage to one night costs no other** is tested with a character lost, changed or added at every place in a save, with a save cut short at every length (salvage.tests), and on the page with ten kinds of damage to each night (damage.tests).
 - **That brief.stet says what the brief means** can't be proved. The blackouts and blown fuses are also tested against a recursive model (model.tests), on up to eight stalls and four cords.
-- **The rest of the page** is only tested: that each control makes the right move, its words and figures, that they give nothing away before a trial, the diagram's layout, dragging, keys, Undo, storage, keeping a best score from one market to the next, two tabs, that a yes is about the game that's there now, fitting a phone, and that no control is covered. Page tests play and win all six nights.
+- **The rest of the page** is only tested: that each control makes the right move, its words and figures, that they give nothing away before a trial, the diagram's layout, dragging, keys, Undo, storage, keeping a best score from one market to the next, two tabs, that a yes is about the game that's there now, fitting a phone and a laptop, and that no control is covered. Page tests play and win all six nights.
 - **That nothing else panics** is only tested.
 - No test hears the sounds or watches the animations.
 

@@ -47,6 +47,9 @@
 
 @keyframes flow { to { stroke-dashoffset: 18 } }
 
+/* The page scrolls by whole pixels, which can leave the sticky toolbar a fraction too high. */
+@media (min-width: 641px) { .diagram { margin-bottom: 1px } }
+
 @media (max-width: 640px) {
   .box { padding: 0 2px }
   .load { position: absolute; top: -15px; left: -2px }

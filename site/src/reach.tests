@@ -75,8 +75,9 @@ test "no control of a cord is covered, in tangled drawings on narrow screens" {
 }
 
 test "the generator's fuse comes out from under the toolbar when the Tab key reaches it" {
-  tab = open_still(1280, 800)
+  tab = open_still(1280, 620)
   load(tab, Progress { night: :friday, drawing: deal(:friday, 1).wiring })
+  expect tab.bounding_box("Weaker fuse in Generator").overlaps(tab.bounding_box(css(".toolbar")))
   tab.press_in(css(".stall:last-child"), "tab")
   expect tab.is_focused("Weaker fuse in Generator")
   expect not tab.bounding_box(css(":focus")).overlaps(tab.bounding_box(css(".toolbar")))
@@ -84,7 +85,7 @@ test "the generator's fuse comes out from under the toolbar when the Tab key rea
 
 test "nothing that the Tab key reaches is under a sticky bar, going forward or back" {
   set_time_limit(240s)
-  tab = open_still(1280, 800)
+  tab = open_still(1280, 620)
 
   // The drawing is too deep for the window, and the trials too many for the notebook.
   pairs = Lineup.all(7).filter(lineup => lineup.places().size == 2)

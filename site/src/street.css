@@ -1,5 +1,6 @@
 .street {
   --pavement: 84px;
+  --booth-width: clamp(100px, 15vh, 170px);
   position: relative;
   display: flex;
   padding: 40px var(--gutter) 0;
@@ -30,7 +31,7 @@
   cursor: pointer;
 }
 
-.picture { width: 100%; max-width: clamp(100px, 15vh, 170px); transition: translate .15s }
+.picture { width: 100%; max-width: var(--booth-width); transition: translate .15s }
 .stall:hover .picture { translate: 0 -3px }
 .fresh .is-blown .picture { animation: surge .7s ease-out }
 
@@ -64,6 +65,34 @@
   30% { rotate: -2deg }
   45% { rotate: 2deg }
   60% { rotate: -1deg }
+}
+
+/* In a wide, short window, the street has the height that the diagram leaves, up to its usual one.
+   The sky goes first, and then the booths shrink. A booth is 172 high for every 120 across. */
+@media (min-width: 1280px) and (max-height: 900px) {
+  .street {
+    container: street / size;
+    flex: 1000 0 160px;
+    align-items: end;
+    max-height: calc(30px + var(--booth-width) * 172 / 120 + var(--pavement));
+    padding-top: 0;
+  }
+
+  .picture { max-width: min(var(--booth-width), (100cqh - var(--pavement)) * 120 / 172) }
+}
+
+/* In a shorter one, that can be so little that a stall's switch goes beside its figures. */
+@media (min-width: 1280px) and (max-height: 760px) {
+  .street { flex-basis: 104px }
+
+  @container street (max-height: 160px) {
+    .street::after, .stall { --pavement: 48px }
+    .stall { display: grid; grid-template-columns: auto auto; place-items: center; justify-content: center; gap: 0 6px; padding: 0 0 6px }
+    .picture, .name { grid-column: 1 / -1 }
+    .facts { column-gap: 5px; white-space: nowrap }
+    .rocker, [aria-checked="true"] .rocker { justify-content: center; width: 38px; padding: 3px 0 }
+    .rocker::before { display: none }
+  }
 }
 
 @media (max-width: 640px) {

@@ -26,6 +26,11 @@
 .lever { height: 46px; padding-inline: 20px; font-size: 1rem }
 .lever:enabled { box-shadow: 0 0 24px #ffb52e77 }
 
+@media (min-width: 1280px) and (max-height: 760px) {
+  .switchboard { padding-bottom: 0 }
+  .news { min-height: 66px }
+}
+
 @media (max-width: 1180px) {
   .switchboard { grid-template-columns: 1fr auto; column-gap: 8px }
   .news { grid-column: 1 / -1 }
