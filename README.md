@@ -30,6 +30,7 @@ Settled by the owner:
 - A lineup is only said to bring its visitors if the notebook shows that it held. If the notebook shows that it blew, the page says that it blows a fuse and promises no visitors, though the market can still open with it. Otherwise the page says how many it would bring if it holds.
 - Until the opening, what the page says of a lineup depends only on what the player can already see.
 - At 1366 by 680, with chains of up to three cords, Power on, the stalls and the whole drawing are in view together, readable and uncovered. Once it's dug up, so are the stalls and the whole wiring.
+- With Sound off, the page is silent.
 - A typed rating counts only on Enter or on leaving its field, so a reload before then loses it.
 - A market is fair if a patient player can win it within the night's spares, however many free trials that takes.
 
@@ -69,6 +70,7 @@ These hold for every market, wiring and lineup, in any call that returns. The fi
 - **Resuming** (progress.stet). Replaying a night's saved moves gives the very game that was saved, if its lineups had only that market's stalls. Saving one night leaves the others alone, and is refused exactly when that night differs from the version that the tab says it last saw. Within a market, a score that's won is kept, and none is made up. This stops short of the JSON and the browser's storage, and holds within one version of the page.
 - **A damaged save** (salvage.stet). A save that reads as a whole, and has a night, is taken just as it is. Once any other has been split into nights, exactly those that can be read are kept, and damage is recorded exactly when one can't be or the list was broken. Saving a night clears that record. The splitting, the names and the notice are only tested.
 - **Asking first** (app.stet). The page only opens a market after a yes to "Open the market?", or to resume one that was open. Its command to deal again only runs after a yes to "Leave this market?", or on finding a game that's finished or just as it was dealt. This relies on Stet's experimental model of pages.
+- **Sound** (sound.stet, app.stet). One function sends every note to the speaker, and does so exactly when Sound is on. No claim stops new code from going around the speaker to the browser's audio.
 - **No slips in the rules.** No index, range or sum goes out of bounds in the code of lineup.stet, stalls.stet, fuses.stet, wiring.stet, market.stet or game.stet.
 
 ## What's only checked or tested
@@ -79,7 +81,8 @@ These hold for every market, wiring and lineup, in any call that returns. The fi
 - **That brief.stet says what the brief means** can't be proved. The blackouts and blown fuses are also tested against a recursive model (model.tests), on up to eight stalls and four cords.
 - **The rest of the page** is only tested: that each control makes the right move, its words and figures, that they give nothing away before a trial, the diagram's layout, dragging, keys, Undo, storage, keeping a best score from one market to the next, two tabs, that a yes is about the game that's there now, fitting a phone and a laptop, and that no control is covered. Page tests play and win all six nights.
 - **That nothing else panics** is only tested.
-- No test hears the sounds or watches the animations.
+- **That a flip, a trial that holds and a blackout each start a sound,** and none does with Sound off, is tested with a fake speaker (sound.tests).
+- No test hears the real speaker or watches the animations.
 
 A saved night is a market's number and the moves made in it. So a change to how markets are dealt, or to a night's spares, would change games that are under way, and needs a new storage key in play.stet.
 

@@ -12,6 +12,8 @@ import ./opening { Opening }
 import ./play
 import ./progress { Progress }
 import ./results { Results }
+import ./sound
+import ./speaker { Speaker, WebAudio }
 import ./street { Street }
 import ./switchboard { Switchboard }
 
@@ -24,6 +26,11 @@ claim never uses Game.open except [play.open_market, Progress.resumed]
 claim before play.deal_again() {
   dialog.confirm(title: "Leave this market?") returned true or Game.is_under_way returned false
 }
+
+// Every note goes through the one function that heeds the Sound button.
+claim never uses Speaker except [sound.tone]
+
+with Speaker = WebAudio {}
 
 view Page() {
   <div class="market dark" on.keydown={keys.press(event)}>

@@ -1,16 +1,13 @@
 // The page's few sounds, which are made as they're played.
-import browser
 import storage
 import ./lineup { Place }
+import ./speaker { Speaker }
 
 // A pentatonic scale, in hertz. Each stall has the note at its place.
 const scale = [392.0, 440.0, 523.25, 587.33, 659.25, 783.99, 880.0, 1046.5]
 
 live muted = storage.slot("night-market.muted", false)
 pub live is_on = not @muted.value
-
-// A browser allows sound only after a click or a key press, so this is made for the first note.
-var audio: AudioContext? = none
 
 pub fn toggle() { @muted.set(@is_on) }
 
@@ -28,20 +25,9 @@ pub fn blow(count: Int) {
   tone(260.0, 30.0, 1.4, delay: 0.2)
 }
 
-// Slides from one pitch to another as it fades. The times are in seconds.
 fn tone(from: F64, to: F64, length: F64, delay: F64 = 0.0) {
+  claim Speaker.play.calls.size == if old @is_on { 1 } else { 0 }
+
   if not @is_on { return }
-  if @audio is none and window.supports("AudioContext") { @audio = AudioContext() }
-  context = @audio else return
-  start = context.current_time + delay
-  wave = OscillatorNode(context, type: :triangle)
-  wave.frequency.set_value_at_time(from, start)
-  wave.frequency.exponential_ramp_to_value_at_time(to, start + length)
-  volume = GainNode(context)
-  volume.gain.set_value_at_time(0.15, start)
-  volume.gain.exponential_ramp_to_value_at_time(0.002, start + length)
-  wave.connect(volume)
-  volume.connect(context.destination)
-  wave.start(start)
-  wave.stop(start + length)
+  Speaker.play(from, to, length, delay)
 }
