@@ -68,7 +68,7 @@ These hold for every market, wiring and lineup, in any call that returns. The fi
 - **Auntie** (game.stet). Until the opening, she answers exactly those who have two spares. A paid tip is a lineup that the drawing gets wrong, goes in the notebook, and takes exactly two. She only approves a right drawing, and takes nothing for that or if the notebook already contradicts the drawing.
 - **Dealing** (nights.stet). A market has its night's number of stalls and of cords, and its longest chain has the night's depth.
 - **Resuming** (progress.stet). Replaying a night's saved moves gives the very game that was saved, if its lineups had only that market's stalls. Saving one night leaves the others alone, and is refused exactly when that night differs from the version that the tab says it last saw. Within a market, a score that's won is kept, and none is made up. This stops short of the JSON and the browser's storage, and holds within one version of the page.
-- **A damaged save** (salvage.stet). A save that reads as a whole, and has a night, is taken just as it is. Once any other has been split into nights, exactly those that can be read are kept, and damage is recorded exactly when one can't be or the list was broken. Saving a night clears that record. The splitting, the names and the notice are only tested.
+- **A damaged save** (salvage.stet). A save that reads as a whole, and has a night, is taken just as it is. Once any other has been split into nights, exactly those that can be read are kept, and damage is recorded exactly when one can't be or the list was broken. Saving a night clears that record. Splitting the text, noticing that the list is broken, finding the names and showing the notice are only tested.
 - **Asking first** (app.stet). The page only opens a market after a yes to "Open the market?", or to resume one that was open. Its command to deal again only runs after a yes to "Leave this market?", or on finding a game that's finished or just as it was dealt. This relies on Stet's experimental model of pages.
 - **Sound** (sound.stet, app.stet). One function sends every note to the speaker, and does so exactly when Sound is on. No claim stops new code from going around the speaker to the browser's audio.
 - **No slips in the rules.** No index, range or sum goes out of bounds in the code of lineup.stet, stalls.stet, fuses.stet, wiring.stet, market.stet or game.stet.
