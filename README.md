@@ -33,6 +33,15 @@ Settled by the owner:
 - With Sound off, the page is silent.
 - A typed rating counts only on Enter or on leaving its field, so a reload before then loses it.
 - A market is fair if a patient player can win it within the night's spares, however many free trials that takes.
+- Once there's a trial, each fuse in the drawing shows the lowest and highest rating at which the drawing would fit every trial, with all else unchanged, or that none would.
+- A wiring is *possible* if it has no more cords than are buried, has ratings from 1 to 99, and gives every trial and tip its dark stalls and its count of blown fuses. A drawing is *proved* when every possible wiring gives the same dark stalls as it does, for every lineup.
+- Check my drawing is free, and works until the opening. It names the earliest trial that the drawing doesn't fit, or else suggests a lineup on which a possible wiring differs from it, and sets the switches to that. Otherwise the drawing is proved. It changes nothing else.
+- An answer comes within five seconds, while the page stays usable. Given or pending, it goes when the drawing, notebook, night or market changes.
+- A drawing that's called proved is always accepted, and a suggested lineup is never in the notebook. Ranges, answers and suggestions depend only on what the player can already see.
+- With the real wiring drawn from the start, trying each suggestion proves it within the spares and 40 trials, on each night's first ten markets.
+- The results say whether the drawing was proved. With three lanterns, that wins the electrician's seal, which bears the number of spares left, even 0.
+- Each night keeps its highest seal, which survives all that a best score does. None is lost, lowered or made up. A saved seal that isn't from 0 to the night's spares counts as none. A market that was opened before there were seals wins its seal too.
+- At 1366 by 680, the ranges, Check and its answer are in view with the rest. At 360 by 800, with chains of up to two cords, the stalls, the drawing, Check, its answer and how many trials fit are in view together.
 
 Decided here, where the brief is silent:
 
@@ -43,7 +52,9 @@ Decided here, where the brief is silent:
 - A trial needs one spare in hand, even if it goes on to blow several. Opening needs none, and can't be undone.
 - "Open the market?" speaks of visitors by the same rule as the line beside its button. The results give no count of visitors for an opening that had a blackout.
 - For two spares, Auntie adds a trial that the drawing gets wrong. She only answers someone who has two, and takes nothing if the drawing is right or the notebook already contradicts it.
-- Dealing a new market asks first if the old one is unopened and has a trial or any change to its drawing. Only the night's best score is kept. A saved score that isn't from 0 to 3 counts as 0.
+- Check suggests the heaviest lineup in doubt that the drawing says holds, and otherwise the lightest in doubt. It still names one when there's no spare left to try it.
+- Flipping switches, in any tab, leaves an answer standing. Asking "Open the market?" drops one that's pending, which would change the lineup behind the question.
+- Dealing a new market asks first if the old one is unopened and has a trial or any change to its drawing. Only the night's best score and highest seal are kept. A saved score that isn't from 0 to 3 counts as 0.
 - A night still counts as readable when the JSON around it is broken or cut short, if its own text is as the page wrote it. A field that's missing or misspelled takes its default, if it has one, and isn't counted as damage.
 - Dismissing the notice saves nothing, so it comes back after a reload, or for different damage. Choosing a night isn't a move. The text that a move replaces is kept under `night-market.week.unread`.
 - Tabs share each night. When one changes it, the others follow, forget their Undo and withdraw any question. A tab that has missed a change drops its next move and catches up.
