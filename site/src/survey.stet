@@ -68,8 +68,8 @@ fn pick_witnesses(stalls: [Stall], unsure: Lineup, known: [Fuse], load: Int) -> 
   picked
 }
 
-// Fuses are found from the far ends inward, so they're drawn in reverse.
-fn draw(stall_count: Int, known: [Fuse]) -> Wiring? {
+// The fuses are listed from the far ends inward, so they're drawn in reverse.
+pub fn draw(stall_count: Int, known: [Fuse]) -> Wiring? {
   var drawing = Wiring(stall_count, max_rating)
   for fuse in reverse known {
     rating = try Rating.of(fuse.rating)
