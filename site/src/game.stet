@@ -1,6 +1,7 @@
 // One night's play: the trials, the spare fuses that they use up, the drawing and the opening.
 must only panic explicitly
 
+import ./evidence { Answer, Evidence }
 import ./fuses { power_up }
 import ./lineup { Lineup }
 import ./market { Market, Sighting, Verdict }
@@ -157,6 +158,30 @@ pub fn Game.redraw(edit self, take drawing: Wiring) {
   }
 
   if not @is_over() and drawing.sockets.size == @market.stalls.size { @drawing = drawing }
+}
+
+// All that the player can see of the market.
+pub fn Game.evidence(self) -> Evidence {
+  // The buried wiring is never ruled out.
+  claim result.allows(@market.wiring)
+
+  Evidence { stalls: @market.stalls, cords: @market.wiring.cords.size, trials: @notebook }
+}
+
+pub fn Game.check(self) -> Answer {
+  // It goes by what the player can see, so it gives nothing away.
+  claim result == @evidence().check(@drawing)
+
+  // A drawing that's called proved is accepted, and a suggestion is news.
+  claim if result is :proved { @market.mistake_in(@drawing) is none }
+  claim if result is :in_doubt(lineup) { @trial_of(lineup) is none }
+
+  answer = @evidence().check(@drawing)
+  if answer is :proved and @market.mistake_in(@drawing) is not none {
+    panic("the search missed the buried wiring")
+  }
+
+  answer
 }
 
 pub type Advice = looks_right | reread(Lineup) | remembers(Lineup)

@@ -1,6 +1,7 @@
-// A small market and a saved night, which tests share.
+// A small market, some games and a saved night, which tests share.
+import ./game { Game }
 import ./lineup { Lineup }
-import ./nights { Night }
+import ./nights { Night, deal }
 import ./progress { Move, Progress }
 import ./stalls { Stall }
 import ./wiring { Wiring }
@@ -33,3 +34,14 @@ pub fn played(night: Night) -> Progress {
   lineup = Lineup.first(night.stalls)
   Progress { night, moves: [Move { lineup, is_tip: false }], drawing, best: 1 + Int(night) % 3 }
 }
+
+// A game that has the real wiring drawn. Each lineup is written as its bits.
+pub fn after_trials(night: Night, lineups: [u8], number: Int = 1) -> Game {
+  var game = Game(deal(night, number), night.spares)
+  game.redraw(copy game.market.wiring)
+  for bits in lineups { game.record(Lineup { bits }) }
+  game
+}
+
+// These leave Saturday's first market one trial from being proved.
+pub const saturday_trials: List<u8> = [78, 140, 166, 179, 86, 108, 135, 148, 170, 77, 116, 139, 85, 107, 169, 102, 115, 71, 24, 37, 192, 26, 23]
