@@ -22,6 +22,10 @@ small { color: var(--amber); font-size: .875rem; font-weight: 400 }
 
 .unit { margin-right: 3px; font-size: 13px }
 
+.range { color: #cdb9b9; font-size: 11px; line-height: 12px; text-align: center; white-space: nowrap }
+.range b { color: var(--safe) }
+.range.empty b { color: var(--alarm) }
+
 .remove {
   position: absolute;
   top: -11px;
@@ -34,9 +38,15 @@ small { color: var(--amber); font-size: .875rem; font-weight: 400 }
   font-size: 12px;
 }
 
+@media (min-width: 1280px) {
+  .stepper { grid-row: 2 }
+  .range { grid-row: 2; grid-column: 2; font-size: 12px; line-height: 13px }
+  .range b { display: block; width: 62px }
+}
+
 @media (max-width: 640px) {
   .stepper { gap: 1px }
   .stepper button, .stepper input { width: 26px }
   .unit { display: none }
-  .remove { right: -4px; top: -17px }
+  .remove { right: -4px; top: -21px }
 }

@@ -3,6 +3,7 @@ import icons { Icon }
 import ./diagram { Diagram }
 import ./play
 import ./plugs { Plugs }
+import ./ranges { fitting_ratings }
 import ./sketch
 import ./wiring { Outlet, max_rating }
 import ./words
@@ -67,6 +68,7 @@ pub view Editor() {
 view FuseField(outlet: Outlet) {
   live rating = sketch.drawing.rating(outlet)
 
+  if not play.evidence.trials.is_empty() { <FuseRange outlet={outlet}/> }
   <div class="stepper">
     <button
       class="plain"
@@ -79,6 +81,7 @@ view FuseField(outlet: Outlet) {
     <input
       inputmode="numeric"
       aria-label="{outlet.label} fuse, in amps"
+      aria-describedby={if play.evidence.trials.is_empty() { none } else { "range-{outlet.name}" }}
       value={@rating}
       on.change={sketch.set_rating(outlet, value)}
     />
@@ -101,4 +104,16 @@ view FuseField(outlet: Outlet) {
       <Icon name={icons.x}/>
     </button>
   }
+}
+
+view FuseRange(outlet: Outlet) {
+  live fitting = fitting_ratings(play.evidence, sketch.drawing, outlet)
+
+  <p class="range" class.empty={@fitting is none} id="range-{outlet.name}">
+    match @fitting {
+      none => { <b>"no rating"</b> " fits" }
+      some(range) if range.lowest == range.highest => { "fits " <b>"{range.lowest} alone"</b> }
+      some(range) => { "fits " <b>"{range.lowest} to {range.highest}"</b> }
+    }
+  </p>
 }

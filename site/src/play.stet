@@ -32,6 +32,7 @@ pub var is_fresh = false
 pub live week = @saved_week.value
 pub live night = @progress.night
 pub live stalls = @game.market.stalls
+pub live evidence = @game.evidence()
 pub live load = total_draw(@stalls, @switches)
 pub live prospect = @game.prospect(@switches)
 

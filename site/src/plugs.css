@@ -28,7 +28,7 @@
 
 .socket {
   z-index: 2;
-  width: min(24%, 148px);
+  width: min(24%, var(--box-width));
   border: 2px dashed white;
   border-radius: 14px;
   background: color-mix(in srgb, var(--cord) 35%, #150e18);
@@ -41,5 +41,5 @@
   translate: -50%;
 }
 
-.socket.outlet-generator { width: 164px; border-radius: 6px }
+.socket.outlet-generator { width: var(--generator-width); border-radius: 6px }
 .socket:hover { background: var(--cord); color: #1b0f14 }
