@@ -1,5 +1,6 @@
 // The drawing, with the controls that change it.
 import icons { Icon }
+import ./checker { Checker }
 import ./diagram { Diagram }
 import ./play
 import ./plugs { Plugs }
@@ -29,6 +30,7 @@ pub view Editor() {
     view fuse(outlet) { <FuseField outlet={outlet}/> }
     <Plugs/>
   </Diagram>
+  <Checker/>
   <div class="toolbar">
     <div class="caption">
       <h2>

@@ -1,10 +1,11 @@
 // The keyboard's shortcuts.
 import widgets/shortcuts { Command, Listener }
+import ./checker
 import ./lineup { Lineup, Place }
 import ./play
 import ./sketch
 
-pub type Shortcut = flip(Place) | all_off | power_on | add_cord | undo | redo | let_go
+pub type Shortcut = flip(Place) | all_off | power_on | add_cord | check | undo | redo | let_go
 
 var listener = Listener()
 
@@ -24,6 +25,7 @@ fn playing_commands() -> List<Command<Shortcut>> {
   [
     Command { id: :power_on, label: "Power on", keys: "p" },
     Command { id: :add_cord, label: "Add a cord", keys: "c" },
+    Command { id: :check, label: "Check my drawing", keys: "k" },
     Command { id: :let_go, label: "Put a plug back", keys: "escape" },
     Command { id: :undo, label: "Undo", keys: "mod+z" },
     Command { id: :redo, label: "Redo", keys: "mod+shift+z" },
@@ -37,6 +39,7 @@ pub fn press(event: KeyEvent) {
     :all_off => play.set_switches(Lineup {})
     :power_on => play.try_switches()
     :add_cord => sketch.add_cord()
+    :check => checker.check()
     :let_go => sketch.let_go()
     :undo => sketch.undo()
     :redo => sketch.redo()

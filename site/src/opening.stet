@@ -1,6 +1,7 @@
 // The button that ends the night, and the question that it asks first.
 import icons { Icon }
 import widgets/dialog
+import ./checker
 import ./play
 import ./sketch
 import ./words
@@ -30,6 +31,9 @@ action ask_and_open() {
   skip if running
 
   sketch.let_go()
+
+  // An answer that came now would change the lineup behind the question.
+  checker.drop_pending()
   if await dialog.confirm(
     "Open the market?",
     detail: last_word(),

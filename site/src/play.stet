@@ -31,6 +31,7 @@ pub var is_fresh = false
 
 pub live week = @saved_week.value
 pub live night = @progress.night
+pub live market_number = @progress.number
 pub live stalls = @game.market.stalls
 pub live evidence = @game.evidence()
 pub live load = total_draw(@stalls, @switches)

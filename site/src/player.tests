@@ -2,7 +2,12 @@
 //
 // Generator (10 A) ─┬─ Ices (6 A, 8 visitors)
 //                   └─ Cord (7 A) ── Noodles (2 A, 2), Popcorn (3 A, 5), Arcade (4 A, 3)
-import test_tabs { BrowserTab, css, open_tab, role }
+import json
+import test_tabs { BrowserTab, css, open_tab, role, wait }
+import ./game { Game }
+import ./lineup { Lineup }
+import ./nights { Night }
+import ./progress { Progress, Week }
 
 // With no sound to make, a test can stay in the simulated browser, which is much quicker.
 pub fn open_muted(browser: Str = "tab") -> BrowserTab {
@@ -16,6 +21,23 @@ pub fn pick(tab: BrowserTab, wanted: [Str]) {
   for name in tab.texts(css(".stall .name")) {
     if tab.is_checked(role(:switch, name)) != wanted.has(name) { tab.click(role(:switch, name)) }
   }
+}
+
+pub fn switched_on(tab: BrowserTab) -> List<Text> { tab.texts(css(".stall:not(.is-off) .name")) }
+
+// Puts the page in a game of a night's first market.
+pub fn load_game(tab: BrowserTab, night: Night, game: Game) {
+  saved = Progress { night }.updated(game, Lineup {})
+  tab.store(:local, "night-market.week", json.encode(Week { nights: [saved] }))
+  tab.store(:local, "night-market.night", json.encode(night))
+  tab.reload()
+}
+
+// Returns the answer.
+pub fn check_drawing(tab: BrowserTab) -> Text {
+  tab.click("Check my drawing")
+  wait(1s)
+  tab.texts(css(".answer"))[0]
 }
 
 pub fn try_out(tab: BrowserTab, wanted: [Str]) {

@@ -1,0 +1,68 @@
+// The button that checks the drawing against the notebook, and its answer.
+import icons { Icon }
+import worker
+import ./evidence { Answer }
+import ./play
+import ./sketch
+import ./words
+
+var answer: Answer? = none
+
+pub action check() {
+  skip if running
+
+  @answer = none
+  game = play.game
+
+  // A worker's script may not load, as when the player has gone offline.
+  found = (await worker.run(() => game.check())) else game.check()
+  if found is :misfit(_, lineup) | :in_doubt(lineup) {
+    play.set_switches(lineup)
+
+    // A tab that was behind has dropped that move.
+    if play.switches != lineup { return }
+  }
+
+  @answer = found
+}
+
+pub fn drop_pending() { check.stop() }
+
+// An answer is only true of what was checked. Another tab's flip starts a new sitting, and changes
+// none of that.
+task forget {
+  restart on sketch.drawing, play.evidence, play.night, play.market_number, play.game.is_over()
+
+  drop_pending()
+  @answer = none
+}
+
+pub view Checker() {
+  <section class="checker" aria-label="Checking">
+    <p class="answer" role="status">
+      if check.running {
+        "Checking…"
+      } else if @answer is some(given) {
+        <Said answer={given}/>
+      } else {
+        "Does the notebook settle it? Checking is free."
+      }
+    </p>
+    <button on.click={check()}><Icon name={icons.search_check}/>"Check my drawing"</button>
+  </section>
+}
+
+view Said(answer: Answer) {
+  match answer {
+    :misfit(at, _) => {
+      <b class="misfit">"Doesn't fit."</b> " Your drawing is wrong about trial {at + 1}."
+    }
+    :in_doubt(lineup) => {
+      advice = if play.game.spares > 0 { "Try" } else { "With a spare, you could try" }
+      <b>"Not proved yet."</b> " {advice} {words.names(play.stalls, lineup)}."
+    }
+    :proved => {
+      <b class="proved">"Proved."</b> " Every possible wiring has these blackouts."
+    }
+  }
+}
