@@ -18,7 +18,8 @@ pub fn Trial.cost(self) -> Size {
   if @is_tip { tip_price } else { @seen.blown }
 }
 
-// There's a verdict once the market has opened, and then the night is over.
+// There's a verdict once the market has opened, and then the night is over. `was_proved` is settled
+// at the same moment, so that no reload or new market can come between an opening and its seal.
 pub type Game {
   pub readonly market: Market,
   pub readonly budget: Size,
@@ -26,6 +27,7 @@ pub type Game {
   pub readonly notebook: List<Trial> = [],
   pub readonly drawing: Wiring,
   pub readonly verdict: Verdict? = none,
+  pub readonly was_proved: Bool = false,
 }
   claim @drawing.sockets.size == @market.stalls.size
   // The notebook never lies, and no lineup is paid for twice.
@@ -43,6 +45,10 @@ pub type Game {
   claim if @verdict is some(given) {
     not given.lineup.is_empty() and given == @market.judge(@drawing, given.lineup)
   }
+  claim @was_proved
+    == (@verdict is some(given)
+      and given.mistake is none
+      and evidence_of(@market, @notebook).proves(@drawing))
   // These hold for every move, even one that's added later. None touches the buried market or the
   // budget, rewrites the notebook or gives a spare back, and none does anything after the opening.
   claim every method { identical(@market, old @market) and @budget == old @budget }
@@ -165,7 +171,11 @@ pub fn Game.evidence(self) -> Evidence {
   // The buried wiring is never ruled out.
   claim result.allows(@market.wiring)
 
-  Evidence { stalls: @market.stalls, cords: @market.wiring.cords.size, trials: @notebook }
+  evidence_of(@market, @notebook)
+}
+
+fn evidence_of(market: Market, notebook: [Trial]) -> Evidence {
+  Evidence { stalls: market.stalls, cords: market.wiring.cords.size, trials: notebook }
 }
 
 pub fn Game.check(self) -> Answer {
@@ -222,11 +232,23 @@ pub fn Game.ask_auntie(edit self) -> Advice? {
 }
 
 pub fn Game.open(edit self, lineup: Lineup) {
-  claim identical(self, Game { ..old self, verdict: @verdict })
+  claim identical(self, Game { ..old self, verdict: @verdict, was_proved: @was_proved })
   claim if old @is_over() or lineup.is_empty() { identical(self, old self) }
   claim if not old @is_over() and not lineup.is_empty() {
     @verdict == @market.judge(@drawing, lineup)
   }
 
-  if not @is_over() and not lineup.is_empty() { @verdict = @market.judge(@drawing, lineup) }
+  if @is_over() or lineup.is_empty() { return }
+  verdict = @market.judge(@drawing, lineup)
+  @was_proved = verdict.mistake is none and @evidence().proves(@drawing)
+  @verdict = verdict
+}
+
+// The electrician's seal, which bears the number of spares left.
+pub fn Game.seal(self) -> Size? {
+  spec is_perfect = @verdict is some(given) and given.lanterns() == 3
+  claim (result is not none) == (is_perfect and @evidence().check(@drawing) is :proved)
+  claim if result is some(number) { number == @spares and number <= @budget }
+
+  if @was_proved and @verdict?.lanterns() == 3 { @spares } else { none }
 }

@@ -1,4 +1,5 @@
-import ./samples { chain, street }
+import ./samples { after_trials, chain, street }
+import ./wiring { Rating }
 
 fn sample(spares: Size) -> Game { Game(Market { stalls: street, wiring: chain() }, spares) }
 
@@ -53,4 +54,26 @@ test "the market opens once, with the drawing as it was then" {
   game.redraw(chain())
   game.open(Lineup.of([0, 2, 3]))
   expect game.verdict?.lanterns() == 1
+}
+
+test "the opening calls a drawing proved just when Check does, and three lanterns then win the seal" (
+  tried: List<u8>,
+  cord_rating: Rating,
+) {
+  // The first of these notebooks proves the real wiring, and the other may.
+  var game = after_trials(
+    :monday,
+    if each(true, false) { [15, 10, 12, 7] } else { tried.map(bits => bits % 16) },
+  )
+  var drawing = copy game.drawing
+  drawing.set_rating(:a, each(7, cord_rating))
+  game.redraw(drawing)
+  is_proved = game.check() == :proved
+  expect game.seal() is none
+
+  // Ices and Popcorn are the busiest lineup, and Ices alone isn't.
+  lineup = each(Lineup.of([1, 2]), Lineup.only(1))
+  game.open(lineup)
+  expect game.was_proved == is_proved
+  expect game.seal() == if is_proved and lineup.has(2) { some(game.spares) } else { none }
 }

@@ -1,7 +1,25 @@
 .results { padding: 12px 24px 10px; background: linear-gradient(var(--night), #15113a); outline: 0 }
 .top { display: flex; flex-wrap: wrap; align-items: center; gap: 8px }
-h2 { flex: 1 1 300px; color: var(--amber); font-family: var(--font-heading); font-size: 1.35rem }
+h2 { flex: 0 1 auto; color: var(--amber); font-family: var(--font-heading); font-size: 1.35rem }
 ul { display: grid; grid-template-columns: repeat(auto-fit, minmax(220px, 1fr)); gap: 10px 20px; margin: 12px 0 0; padding: 0 }
+
+.proof { flex: 1 1 200px; display: flex; align-items: center; gap: 8px; padding-left: 8px; line-height: 1.2 }
+.proof b { color: var(--moonlight) }
+
+.seal {
+  display: grid;
+  place-content: center;
+  flex: none;
+  width: 30px;
+  height: 30px;
+  border: 2px dotted #6b3f00;
+  border-radius: 50%;
+  background: radial-gradient(#ffe29a, #e59a12) border-box;
+  box-shadow: 0 0 0 2px #e59a12;
+  color: #2b1700;
+  font-size: 14px;
+  font-weight: 700;
+}
 
 .prize { display: flex; gap: 12px; margin: 0 }
 h3 { font-size: 1rem }

@@ -17,6 +17,7 @@ pub view Results(verdict: Verdict) {
   <section class="results" id="results" tabindex="-1" aria-label="Results">
     <div class="top">
       <h2 class="score">"{cheer(verdict.lanterns())} {verdict.lanterns()} of 3 lanterns."</h2>
+      <Proof/>
       <button on.click={leaving.ask_and_deal()}>"Another {play.night.label}"</button>
       if play.night.next() is some(next) {
         <button class="primary" on.click={play.go_to(next)}>"On to {next.label}"</button>
@@ -28,6 +29,19 @@ pub view Results(verdict: Verdict) {
       <CrowdPrize verdict={verdict}/>
     </ul>
   </section>
+}
+
+view Proof() {
+  <p class="proof">
+    if play.game.seal() is some(spares) {
+      <Seal spares={spares}/>
+      <span><b>"Proved!"</b> " You win the electrician's seal, with {spares.with_noun("spare", "spares")} left."</span>
+    } else if play.game.was_proved {
+      <span><b>"Proved,"</b> " but the seal takes three lanterns too."</span>
+    } else {
+      <span><b>"Not proved"</b> " by your notebook, so there's no seal."</span>
+    }
+  </p>
 }
 
 view WiringPrize(mistake: Lineup?) {
@@ -87,4 +101,8 @@ pub view Lantern(is_lit: Bool) {
     <path class="ribs" d="M20 10v34M17 10q-15 17 0 34M23 10q15 17 0 34"/>
     <path class="trim" d="M19 0h2v7h7v5H12V7h7zM12 42h16v5h-7l2 13h-6l2-13h-7z"/>
   </svg>
+}
+
+pub view Seal(spares: Int) {
+  <span class="seal" aria-hidden="true">"{spares}"</span>
 }
