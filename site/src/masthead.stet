@@ -6,7 +6,7 @@ import ./help { Help }
 import ./leaving
 import ./nights { Night }
 import ./play
-import ./results { Lantern }
+import ./results { Lantern, Seal }
 import ./sound
 
 pub view Masthead() {
@@ -52,10 +52,12 @@ pub view Masthead() {
 
 view NightItem(night: Night) {
   live best = play.best_on(night)
+  live seal = play.seal_on(night)
+  live sealed = if @seal is some(spares) { ", seal of {spares}" } else { "" }
 
   <menus.RadioItem
     checked={night == play.night}
-    aria-label="{night.label}, {@best} of 3 lanterns"
+    aria-label="{night.label}, {@best} of 3 lanterns{@sealed}"
     on.click={play.go_to(night)}
   >
     <span class="won">
@@ -65,5 +67,6 @@ view NightItem(night: Night) {
       {night.label}
       <small>"{night.stalls} stalls, {night.cords.with_noun("cord", "cords")}"</small>
     </span>
+    if @seal is some(spares) { <Seal spares={spares}/> }
   </menus.RadioItem>
 }

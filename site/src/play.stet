@@ -1,11 +1,13 @@
 // The state of the night that's being played.
 import storage
+import worker
 import ./game { Advice, Game }
 import ./lineup { Lineup, Place }
 import ./market { Lanterns }
 import ./nights { Night }
 import ./progress { Progress, Week }
 import ./salvage { read_week }
+import ./seals { higher }
 import ./sound
 import ./stalls { total_draw }
 import ./wiring { Wiring }
@@ -73,6 +75,30 @@ fn catch_up() {
 
 pub fn best_on(other: Night) -> Lanterns { @week.progress(other).best_score() }
 
+// The seals of markets that were opened before there were any. Each is saved by its night's next
+// move.
+var late_seals = Map<Night, Size?>()
+
+live unsealed = @week.won_without_seal()
+
+// Dealing a market again is too slow to do as the list of nights opens.
+task find_late_seals {
+  restart on @unsealed
+
+  nights = @unsealed
+  in_worker = if nights.is_empty() { none } else { await worker.run(() => seals_in(nights)) }
+  @late_seals = in_worker else seals_in(nights)
+}
+
+fn seals_in(nights: [Progress]) -> Map<Night, Size?> {
+  Map.of(nights, saved => (saved.night, saved.resumed().seal()))
+}
+
+pub fn seal_on(other: Night) -> Size? {
+  in_market = if other == @night { @game.seal() } else { @late_seals.get(other) else none }
+  higher(@week.progress(other).best_seal(), in_market)
+}
+
 pub fn go_to(chosen: Night) {
   if chosen == @night { return }
   resume(@week.progress(chosen))
@@ -80,7 +106,7 @@ pub fn go_to(chosen: Night) {
 }
 
 pub fn deal_again() {
-  next = Progress { night: @night, number: @progress.number +% 1, best: @progress.best_score() }
+  next = @progress.next_market(@game)
   if store(next) { resume(next) }
 }
 

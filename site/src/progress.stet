@@ -5,11 +5,13 @@ import ./game { Game }
 import ./lineup { Lineup }
 import ./market { Lanterns }
 import ./nights { Night, deal }
+import ./seals { SavedSeal, higher, is_at_least }
 import ./wiring { Wiring }
 
 pub data Move { lineup: Lineup, is_tip: Bool }
 
-// `number` says which of the night's markets this is, and `best` is the most lanterns won in any.
+// `number` says which of the night's markets this is. `seal` is the highest won in any, and `best`
+// the most lanterns. `best` has to be last, since salvage.stet finds a night's end by it.
 pub data Progress {
   night: Night,
   number: u32 = 1,
@@ -17,6 +19,7 @@ pub data Progress {
   drawing: Wiring? = none,
   switches: Lineup = Lineup {},
   opened_with: Lineup? = none,
+  seal: SavedSeal = SavedSeal {},
   best: Int = 0,
 }
 
@@ -77,6 +80,23 @@ spec fn Progress.records(self, game: Game) -> Bool {
 // A score that nobody could win counts for nothing. Refusing to read it would lose the whole week.
 pub fn Progress.best_score(self) -> Lanterns { Lanterns.of(@best) else 0 }
 
+pub fn Progress.best_seal(self) -> Size? {
+  claim every number: Size {
+    (result == number) == (@seal.spares == number and number <= @night.spares)
+  }
+
+  number = try Size.of(try @seal.spares)
+  if number <= @night.spares { number } else { none }
+}
+
+// Whether `later` has the higher of this night's seal and the game's, so none is lost or made up.
+spec fn Progress.passes_seal_to(self, later: Progress, game: Game) -> Bool {
+  kept = later.best_seal()
+  is_at_least(kept, @best_seal())
+    and is_at_least(kept, game.seal())
+    and (kept == @best_seal() or kept == game.seal())
+}
+
 pub fn Progress.updated(self, game: Game, switches: Lineup) -> Progress {
   // No score that was won is lost, and none is made up.
   spec won = game.verdict?.lanterns() else 0
@@ -85,6 +105,7 @@ pub fn Progress.updated(self, game: Game, switches: Lineup) -> Progress {
 
   claim result.night == @night and result.number == @number and result.switches == switches
   claim if @is_for(game) { result.records(game) }
+  claim if game.budget == @night.spares { @passes_seal_to(result, game) }
 
   Progress {
     ..self,
@@ -92,8 +113,26 @@ pub fn Progress.updated(self, game: Game, switches: Lineup) -> Progress {
     drawing: game.drawing,
     switches,
     opened_with: game.verdict?.lineup,
+    seal: SavedSeal { spares: higher(@best_seal(), game.seal()) },
     best: max(@best_score(), game.verdict?.lanterns() else 0),
   }
+}
+
+// The game that's left may have a seal that was never saved, if it was opened before there were
+// any.
+pub fn Progress.next_market(self, left: Game) -> Progress {
+  claim result.night == @night and result.best_score() == @best_score()
+  claim if left.budget == @night.spares { @passes_seal_to(result, left) }
+
+  seal = SavedSeal { spares: higher(@best_seal(), left.seal()) }
+  Progress { night: @night, number: @number +% 1, seal, best: @best_score() }
+}
+
+// The nights that may have been won before there were seals. Their switches don't matter.
+pub fn Week.won_without_seal(self) -> List<Progress> {
+  Night.all
+    .map(night => Progress { ..@progress(night), switches: Lineup {} })
+    .filter(it => it.opened_with is not none and it.best_score() == 3 and it.best_seal() is none)
 }
 
 // Saved text can be edited by hand, so stalls that the night doesn't have are left out.

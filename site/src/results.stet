@@ -35,7 +35,10 @@ view Proof() {
   <p class="proof">
     if play.game.seal() is some(spares) {
       <Seal spares={spares}/>
-      <span><b>"Proved!"</b> " You win the electrician's seal, with {spares.with_noun("spare", "spares")} left."</span>
+      <span>
+        <b>"Proved!"</b>
+        " You win the electrician's seal, with {spares.with_noun("spare", "spares")} left."
+      </span>
     } else if play.game.was_proved {
       <span><b>"Proved,"</b> " but the seal takes three lanterns too."</span>
     } else {

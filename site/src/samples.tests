@@ -3,6 +3,7 @@ import ./game { Game }
 import ./lineup { Lineup }
 import ./nights { Night, deal }
 import ./progress { Move, Progress }
+import ./seals { SavedSeal }
 import ./stalls { Stall }
 import ./wiring { Wiring }
 
@@ -27,12 +28,19 @@ pub fn chain() -> Wiring {
   wiring
 }
 
-// A night that has a trial, a drawing and lanterns to lose.
+// A night that has a trial, a drawing, a seal and lanterns to lose.
 pub fn played(night: Night) -> Progress {
   var drawing = Wiring(night.stalls, 20)
   drawing.add_cord(:a, 5)
   lineup = Lineup.first(night.stalls)
-  Progress { night, moves: [Move { lineup, is_tip: false }], drawing, best: 1 + Int(night) % 3 }
+  moves: List<Move> = [Move { lineup, is_tip: false }]
+  Progress {
+    night,
+    moves,
+    drawing,
+    seal: SavedSeal { spares: Int(night) },
+    best: 1 + Int(night) % 3,
+  }
 }
 
 // A game that has the real wiring drawn. Each lineup is written as its bits.
@@ -44,4 +52,7 @@ pub fn after_trials(night: Night, lineups: [u8], number: Int = 1) -> Game {
 }
 
 // These leave Saturday's first market one trial from being proved.
-pub const saturday_trials: List<u8> = [78, 140, 166, 179, 86, 108, 135, 148, 170, 77, 116, 139, 85, 107, 169, 102, 115, 71, 24, 37, 192, 26, 23]
+pub const saturday_trials: List<u8> = [
+  78, 140, 166, 179, 86, 108, 135, 148, 170, 77, 116, 139, 85, 107, 169, 102, 115, 71, 24, 37, 192,
+  26, 23,
+]

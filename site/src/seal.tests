@@ -1,5 +1,5 @@
 // Winning the electrician's seal on the page, and keeping it.
-import test_tabs { BrowserTab, css }
+import test_tabs { BrowserTab, css, wait }
 import ./player {
   check_drawing, draw_monday, load_game, move_plug, open_muted, open_with, set_fuse, try_out,
 }
@@ -11,6 +11,20 @@ fn outcome(tab: BrowserTab) -> Text { tab.texts(css(".score, .proof > :last-chil
 
 fn sealed(spares: Int) -> Text {
   "A perfect night! 3 of 3 lanterns. Proved! You win the electrician's seal, with {spares} spares left."
+}
+
+// What the list of nights says of one. Its picture of the seal has to agree.
+fn listed(tab: BrowserTab, night: Str) -> Text {
+  tab.click(css(".masthead [aria-haspopup]"))
+  item = "[role=menuitemradio][aria-label^='{night}']"
+  label = tab.attribute(css(item), "aria-label") else panic("every night has a label")
+  expect tab.count(css("{item} .seal")) == Int(label.contains("seal"))
+  if label.cut_text("seal of ").1 is some(number) {
+    expect tab.count(css("{item} .seal", text: number)) == 1
+  }
+
+  tab.press("escape")
+  label.replace("{night}, ", "")
 }
 
 // Four trials prove the real wiring, and leave five spares.
@@ -99,4 +113,77 @@ test "Tuesday is proved without finding its second cord's rating, and wins a sea
   expect check_drawing(tab).starts_with("Proved.")
   open_with(tab, ["Karaoke", "Grill"])
   expect outcome(tab) == sealed(0)
+  tab.reload()
+  expect listed(tab, "Tuesday") == "3 of 3 lanterns, seal of 0"
+}
+
+const week_key = "night-market.week"
+const seal_of_5 = "3 of 3 lanterns, seal of 5"
+
+test "a seal outlasts a reload, a worse market and damage to another night, in both tabs" {
+  (tab, other) = (proved_monday(), open_muted())
+  expect listed(other, "Monday") == "0 of 3 lanterns"
+  open_with(tab, ["Ices", "Popcorn"])
+  tab.reload()
+  tab.click("Another Monday")
+  open_with(tab, [tab.texts(css(".stall .name"))[0]])
+  for either in [tab, other] { expect listed(either, "Monday") == seal_of_5 }
+
+  saved = tab.stored(:local, week_key) else panic("every move is saved")
+  tab.store(:local, week_key, saved[..saved.size - 2] + `,{"night":"friday","mo`)
+  tab.reload()
+  tab.press("1")
+  expect listed(other, "Monday") == seal_of_5 and listed(other, "Friday") == "0 of 3 lanterns"
+}
+
+// Monday's four trials and its real wiring, as the page saved them before there were seals.
+const old_monday = `{"night":"monday","number":1,"moves":[`
+  + `{"lineup":{"bits":15},"is_tip":false},{"lineup":{"bits":10},"is_tip":false},`
+  + `{"lineup":{"bits":12},"is_tip":false},{"lineup":{"bits":7},"is_tip":false}],`
+  + `"drawing":{"main_rating":10,"cords":[["a",{"source":"generator","rating":7}]],`
+  + `"sockets":["a","generator","a","a"]},"switches":{"bits":6},`
+
+fn open_saved(monday: Str, night: Str = "monday") -> BrowserTab {
+  tab = open_muted()
+  tab.store(:local, week_key, `{"nights":[` + monday + `]}`)
+  tab.store(:local, "night-market.night", "\"{night}\"")
+  tab.reload()
+  wait(1s)
+  tab
+}
+
+test "a market that was opened before there were seals has its seal, and keeps it" {
+  tab = open_saved(old_monday + `"opened_with":{"bits":6},"best":3}`)
+  expect outcome(tab) == sealed(5) and listed(tab, "Monday") == seal_of_5
+  tab.click("Another Monday")
+  tab.reload()
+  expect listed(tab, "Monday") == seal_of_5
+}
+
+test "such a seal is listed without a visit to its night, and none is if it wasn't proved" {
+  is_proved = each(true, false)
+  trials = if is_proved { old_monday } else { old_monday.replace(`"bits":7`, `"bits":1`) }
+  tab = open_saved(trials + `"opened_with":{"bits":6},"best":3}`, night: "friday")
+  for _ in 0..2 {
+    expect listed(tab, "Monday") == if is_proved { seal_of_5 } else { "3 of 3 lanterns" }
+    tab.press("1")
+  }
+}
+
+test "a night keeps the higher of two seals" {
+  (saved, kept) = each((0, 5), (4, 5), (6, 6), (7, 7))
+  tab = open_saved(old_monday + `"seal":` + "{saved}" + `,"best":3}`)
+  expect listed(tab, "Monday") == "3 of 3 lanterns, seal of {saved}"
+  open_with(tab, ["Ices", "Popcorn"])
+  expect outcome(tab) == sealed(5)
+  tab.click("Another Monday")
+  expect listed(tab, "Monday") == "3 of 3 lanterns, seal of {kept}"
+}
+
+test "a saved seal that nobody could win counts as none, and costs the night nothing" {
+  seal = each("8", "-1", "2.5", "1e99", `"x"`, "[]", "null")
+  tab = open_saved(old_monday + `"seal":` + seal + `,"best":2}`)
+  expect listed(tab, "Monday") == "2 of 3 lanterns" and tab.count(css(".amps")) == 4
+  open_with(tab, ["Ices", "Popcorn"])
+  expect listed(tab, "Monday") == seal_of_5
 }
