@@ -62,7 +62,11 @@ button.primary { background: var(--amber); color: #2b1700; font-weight: 700 }
 .outlet-d { --cord: #b9a1ff }
 
 @media (min-width: 1280px) and (max-height: 760px) { .toolbar { padding-block: 4px } }
-@media (max-width: 640px) { .toolbar { position: static; background: none } }
+
+@media (max-width: 640px) {
+  .toolbar { position: static; padding-top: 4px; background: none }
+  .toolbar .caption { order: 1 }
+}
 
 @media (prefers-reduced-motion: reduce) {
   *, ::before, ::after { animation: none !important; transition: none !important }

@@ -1,5 +1,4 @@
 // The button that checks the drawing against the notebook, and its answer.
-import icons { Icon }
 import worker
 import ./evidence { Answer }
 import ./play
@@ -38,7 +37,12 @@ task forget {
 }
 
 pub view Checker() {
+  live trials = play.game.notebook.size
+
   <section class="checker" aria-label="Checking">
+    <p class="fits">
+      if @trials == 0 { "No trials yet." } else { "Fits {play.fitting} of {@trials.with_noun("trial", "trials")}." }
+    </p>
     <p class="answer" role="status">
       if check.running {
         "Checking…"
@@ -48,7 +52,7 @@ pub view Checker() {
         "Does the notebook settle it? Checking is free."
       }
     </p>
-    <button on.click={check()}><Icon name={icons.search_check}/>"Check my drawing"</button>
+    <button on.click={check()}>"Check my drawing"</button>
   </section>
 }
 

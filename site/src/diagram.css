@@ -53,7 +53,8 @@
 @media (min-width: 1280px) {
   .diagram { --box-width: 196px; --generator-width: 196px }
   .box { gap: 2px 0; padding: 0 6px }
-  .plate { grid-column: span 2; line-height: 18px }
+  .plate, .rating { grid-column: span 2 }
+  .plate { line-height: 18px }
 }
 
 @media (max-width: 640px) {

@@ -24,7 +24,7 @@ small { color: var(--amber); font-size: .875rem; font-weight: 400 }
 
 .range { color: #cdb9b9; font-size: 11px; line-height: 12px; text-align: center; white-space: nowrap }
 .range b { color: var(--safe) }
-.range.empty b { color: var(--alarm) }
+.no-fit b { color: var(--alarm) }
 
 .remove {
   position: absolute;
@@ -39,7 +39,8 @@ small { color: var(--amber); font-size: .875rem; font-weight: 400 }
 }
 
 @media (min-width: 1280px) {
-  .stepper { grid-row: 2 }
+  .stepper { grid-row: 2; grid-column: span 2 }
+  .range + .stepper { grid-column: 1 }
   .range { grid-row: 2; grid-column: 2; font-size: 12px; line-height: 13px }
   .range b { display: block; width: 62px }
 }

@@ -111,7 +111,7 @@ view FuseField(outlet: Outlet) {
 view FuseRange(outlet: Outlet) {
   live fitting = fitting_ratings(play.evidence, sketch.drawing, outlet)
 
-  <p class="range" class.empty={@fitting is none} id="range-{outlet.name}">
+  <p class="range" class.no-fit={@fitting is none} id="range-{outlet.name}">
     match @fitting {
       none => { <b>"no rating"</b> " fits" }
       some(range) if range.lowest == range.highest => { "fits " <b>"{range.lowest} alone"</b> }

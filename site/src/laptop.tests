@@ -2,9 +2,10 @@
 import test_tabs { BrowserTab, css }
 import ./lineup { Lineup }
 import ./nights { Night, deal }
-import ./player { move_plug, open_with, perform, plug_of }
+import ./player { check_drawing, load_game, move_plug, open_with, perform, plug_of }
 import ./progress { Move, Progress }
-import ./reach { expect_uncovered, load, open_still, tangle }
+import ./reach { expect_inside, expect_uncovered, load, open_still, tangle }
+import ./samples { after_trials, longest_answer }
 
 with test_tabs
 
@@ -23,7 +24,7 @@ fn expect_in_view(tab: BrowserTab, parts: Str, count: Int) {
 }
 
 fn expect_drawing_in_view(tab: BrowserTab, stalls: Int, fuses: Int) {
-  expect_in_view(tab, ".lever, .stall, .box", 1 + stalls + fuses)
+  expect_in_view(tab, ".lever, .stall, .box, .checker", 2 + stalls + fuses)
 }
 
 // The results come first, and may have to be scrolled past.
@@ -55,7 +56,7 @@ test "Saturday's real wiring is in view with the stalls, drawn and dug up" {
 
 // The height of each label and control, which mustn't be shrunk to make room.
 fn sizes(tab: BrowserTab) -> List<F64> {
-  labels = ".lever, .name, .draw, .crowd, .title, .load, .diagram :is(button, input)"
+  labels = ".lever, .name, .draw, .crowd, .title, .load, .range, .diagram :is(button, input)"
   tab.bounding_boxes(css(labels)).map(box => box.height.round())
 }
 
@@ -82,7 +83,14 @@ test "on any night, a drawing up to three cords deep is all in view, uncovered a
     full_size = sizes(tab)
     tab.resize(width, height)
     expect sizes(tab) == full_size
+    _ = check_drawing(tab)
     expect_drawing_in_view(tab, night.stalls, drawing.outlets().size)
+    expect_in_view(
+      tab,
+      ".title, .load, .range, .stepper",
+      tab.count(css(".load")) + 3 * drawing.outlets().size,
+    )
+    expect_inside(tab, ".range", ".box")
     expect_in_view(tab, ".name, .draw, .crowd, .rocker", 4 * night.stalls)
     for cord, _ in drawing.cords {
       for target in [plug_of(cord.label), "Remove {cord.label}"] { expect_uncovered(tab, target) }
@@ -93,4 +101,25 @@ test "on any night, a drawing up to three cords deep is all in view, uncovered a
     tab.click("Your drawing")
     expect_wiring_in_view(tab, night.stalls, drawing.outlets().size)
   }
+}
+
+test "the longest answer fits beside the generator" {
+  tab = open_still(width, height)
+  load_game(tab, :saturday, longest_answer())
+  expect check_drawing(tab).ends_with("Ices, Arcade, Noodles, Karaoke and Goldfish.")
+  expect_drawing_in_view(tab, 8, 1)
+  expect_inside(tab, ".answer", ".checker")
+}
+
+test "the seal adds no line to the results, on the night whose buttons are widest" {
+  set_time_limit(120s)
+  var game = after_trials(:wednesday, [])
+  while game.check() is :in_doubt(lineup) { game.record(lineup) }
+  game.open(game.market.busiest())
+  tab = open_still(width, height)
+  load_game(tab, :wednesday, game)
+  expect tab.count(css(".proof .seal")) == 1
+  expect tab.bounding_box(css(".results .top")).height
+    == tab.bounding_box("Another Wednesday").height
+  expect_in_view(tab, ".score, .proof, .prize, .stall, .box", 2 + 3 + 6 + 3)
 }

@@ -30,15 +30,13 @@ live columns = [
 ]
 
 pub view Notebook() {
-  live explained = @entries.count(entry => entry.fits)
-
   <section class="notebook light" aria-label="Notebook">
     <h2>"Notebook"</h2>
     if @entries.is_empty() {
       <FirstPage/>
     } else {
       <p class="tally">
-        "Your drawing fits {@explained} of {@entries.size.with_noun("trial", "trials")}."
+        "Your drawing fits {play.fitting} of {@entries.size.with_noun("trial", "trials")}."
       </p>
       <div class="pages"><Trials/></div>
     }

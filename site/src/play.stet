@@ -36,6 +36,7 @@ pub live night = @progress.night
 pub live market_number = @progress.number
 pub live stalls = @game.market.stalls
 pub live evidence = @game.evidence()
+pub live fitting = @game.notebook.count(trial => @game.explains(trial))
 pub live load = total_draw(@stalls, @switches)
 pub live prospect = @game.prospect(@switches)
 

@@ -57,6 +57,17 @@ pub fn expect_uncovered(tab: BrowserTab, target: Str) {
   tab.point_at(target, box.width / 2.0, box.height / 2.0)
 }
 
+// Each part lies wholly within the holder that has the same position in the page.
+pub fn expect_inside(tab: BrowserTab, parts: Str, holders: Str) {
+  (inner, outer) = (tab.bounding_boxes(css(parts)), tab.bounding_boxes(css(holders)))
+  expect inner.size == outer.size and not inner.is_empty()
+  for at, part in inner {
+    holder = outer[at]
+    expect part.x >= holder.x and part.x + part.width <= holder.x + holder.width
+    expect part.y >= holder.y and part.y + part.height <= holder.y + holder.height
+  }
+}
+
 test "no control of a cord is covered, in tangled drawings on narrow screens" {
   set_time_limit(240s)
   tab = open_still(340, 900)

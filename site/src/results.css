@@ -3,7 +3,7 @@
 h2 { flex: 0 1 auto; color: var(--amber); font-family: var(--font-heading); font-size: 1.35rem }
 ul { display: grid; grid-template-columns: repeat(auto-fit, minmax(220px, 1fr)); gap: 10px 20px; margin: 12px 0 0; padding: 0 }
 
-.proof { flex: 1 1 200px; display: flex; align-items: center; gap: 8px; padding-left: 8px; line-height: 1.2 }
+.proof { flex: 1 1 200px; display: flex; align-items: center; gap: 8px; padding-left: 8px; line-height: 16px }
 .proof b { color: var(--moonlight) }
 
 .seal {

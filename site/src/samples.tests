@@ -56,3 +56,6 @@ pub const saturday_trials: List<u8> = [
   78, 140, 166, 179, 86, 108, 135, 148, 170, 77, 116, 139, 85, 107, 169, 102, 115, 71, 24, 37, 192,
   26, 23,
 ]
+
+// Check suggests all eight of Saturday's stalls for this one.
+pub fn longest_answer() -> Game { Game(deal(:saturday, 1), Night.saturday.spares) }

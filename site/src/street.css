@@ -97,6 +97,8 @@
 
 @media (max-width: 640px) {
   .street { --pavement: 86px }
+  /* The sky and the booths make room for a second row of cords. */
+  .over-chain { --booth-width: 44px; padding-top: 12px }
   .stall { padding-inline: 1px }
   .name { font-size: clamp(9px, 2.6vw, 14px) }
   .facts { flex-direction: column; font-size: .85rem }
