@@ -41,7 +41,11 @@ pub view Checker() {
 
   <section class="checker" aria-label="Checking">
     <p class="fits">
-      if @trials == 0 { "No trials yet." } else { "Fits {play.fitting} of {@trials.with_noun("trial", "trials")}." }
+      if @trials == 0 {
+        "No trials yet."
+      } else {
+        "Fits {play.fitting} of {@trials.with_noun("trial", "trials")}."
+      }
     </p>
     <p class="answer" role="status">
       if check.running {

@@ -71,3 +71,13 @@ test "two markets that differ only in what's buried get the same answers" (tried
   for edit game in games { game.redraw(drawing) }
   expect games[0].check() == games[1].check()
 }
+
+// A search for the slowest notebooks found these. Their double blackouts rule out little until the
+// last fuse. README.md has their times on the page.
+test "the slowest notebooks that are known get their answers" {
+  set_time_limit(60s)
+  vague = after_trials(:saturday, [98, 9, 221, 33, 121, 115, 122, 231, 110, 124], number: 307)
+  expect vague.check() is :in_doubt(_)
+  terse = after_trials(:saturday, [180, 123, 168, 237, 167, 163, 173, 246, 242, 208], number: 7)
+  expect terse.check() == :proved
+}

@@ -51,11 +51,12 @@ pub fn find_rival(
     left_to_blow: trial.seen.blown,
   })
 
-  // A cord is idle if it blows in no trial. A possible wiring is still possible without its idle
-  // cords, so it only has room for as many as the smallest possible wiring leaves over.
-  for cords in 0..=evidence.cords {
-    search.extend(replays, cords, max(0, cords - search.fewest_cords))
-  }
+  // A notebook that settles little is the slowest to search, but it tends to allow a rival with the
+  // drawing's own cords. So those are tried first.
+  sets = Lineup.all(evidence.stalls.size).filter(set => not set.is_empty() and set != search.street)
+  drawn = drawing.fuses().map(fuse => fuse.stalls)
+  search.try_all(replays, sets.filter(set => drawn.has(set)), evidence.cords)
+  search.try_all(replays, sets, evidence.cords)
 
   (fuses, lineup) = try search.found
   wiring = survey.draw(evidence.stalls.size, fuses) else panic("the fuses are those of a tree")
@@ -85,16 +86,19 @@ fn Search.new(evidence: Evidence, drawing: Wiring, lineups: [Lineup], takes_any:
   Search { street, amps, carried, questions, takes_any, fewest_cords: evidence.cords }
 }
 
+// A cord is idle if it blows in no trial. A possible wiring is still possible without its idle
+// cords, so it only has room for as many as the smallest possible wiring leaves over.
+fn Search.try_all(edit self, replays: [Replay], sets: [Lineup], most_cords: Int) {
+  for cords in 0..=most_cords { @extend(replays, sets, cords, max(0, cords - @fewest_cords)) }
+}
+
 // Tries every way to add just this many more cords, at most `idle` of them idle, and a generator.
-fn Search.extend(edit self, replays: [Replay], cords: Int, idle: Int) {
-  if cords == 0 { return @add_fuse(replays, @street, 0, 0) }
-  after = Int(@guesses.last()?.stalls.bits else 0)
-  for bits in after + 1..Int(@street.bits) {
+// `sets` has the sets of stalls that the next cord could feed.
+fn Search.extend(edit self, replays: [Replay], sets: [Lineup], cords: Int, idle: Int) {
+  if cords == 0 { return @add_fuse(replays, @street, [], 0, 0) }
+  for at, stalls in sets {
     if @questions.is_empty() { return }
-    stalls = Lineup { bits: u8(bits) }
-    if @guesses.all(guess => is_inside_or_apart(guess.stalls, stalls)) {
-      @add_fuse(replays, stalls, cords, idle)
-    }
+    @add_fuse(replays, stalls, sets[at + 1..], cords, idle)
   }
 }
 
@@ -103,8 +107,16 @@ fn is_inside_or_apart(inner: Lineup, outer: Lineup) -> Bool {
 }
 
 // Tries each band of ratings for a fuse on these stalls, with `later` fuses still to come.
-fn Search.add_fuse(edit self, replays: [Replay], stalls: Lineup, later: Int, idle: Int) {
+fn Search.add_fuse(
+  edit self,
+  replays: [Replay],
+  stalls: Lineup,
+  rest: [Lineup],
+  later: Int,
+  idle: Int,
+) {
   (lowest, highest) = @limits(replays, stalls, later) else return
+  sets = if later > 1 { rest.filter(set => is_inside_or_apart(stalls, set)) } else { [] }
   var low = lowest
   while low <= highest {
     var high = highest, is_idle = true
@@ -117,9 +129,9 @@ fn Search.add_fuse(edit self, replays: [Replay], stalls: Lineup, later: Int, idl
     if later == 0 {
       @question()
     } else if not is_idle {
-      @extend(replays.map(replay => @past_fuse(replay, stalls, low)), later - 1, idle)
+      @extend(replays.map(replay => @past_fuse(replay, stalls, low)), sets, later - 1, idle)
     } else if idle > 0 and low < @amps[stalls.bits] {
-      @extend(replays, later - 1, idle - 1)
+      @extend(replays, sets, later - 1, idle - 1)
     }
 
     _ = @guesses.pop()

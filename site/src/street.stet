@@ -22,7 +22,12 @@ table caption(light: Light) -> Str {
 pub view Street() {
   live has_chain = play.game.drawing.cords.any((_, cord) => cord.source != :generator)
 
-  <section class="street" class.fresh={play.is_fresh} class.over-chain={@has_chain} aria-label="The stalls">
+  <section
+    class="street"
+    class.fresh={play.is_fresh}
+    class.over-chain={@has_chain}
+    aria-label="The stalls"
+  >
     <Skyline/>
     if play.game.verdict?.lanterns() == 3 { <Fireworks/> }
     for place, stall in play.stalls key stall.trade {
