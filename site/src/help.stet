@@ -35,6 +35,33 @@ pub view Help(on.close) {
       <li>"An opening lineup that " <b>"stays lit"</b> "."</li>
       <li>"One that also brings the " <b>"most visitors"</b> " that the real wiring allows."</li>
     </ul>
+    <h3>"Proving your drawing"</h3>
+    <ul>
+      <li>
+        "After your first trial, each fuse shows the "
+        <b>"range"</b>
+        " of ratings at which your drawing would fit every trial, if you changed nothing else. Fitting goes by the dark stalls alone, and a drawing that fits can still be wrong."
+      </li>
+      <li>
+        "A wiring is "
+        <b>"possible"</b>
+        " if it has no more cords than are buried, has ratings from 1 to 99, and gives every trial its dark stalls and its count of blown fuses. Auntie's tips count as trials."
+      </li>
+      <li>
+        "Your drawing is "
+        <b>"proved"</b>
+        " when every possible wiring has the same blackouts as it does, for every lineup. Then it's sure to be accepted."
+      </li>
+      <li>
+        <b>"Check my drawing"</b>
+        " is free, and knows only what you do. It switches on the earliest trial that doesn't fit, or else a lineup that's still in doubt, for you to try. If there's neither, your drawing is proved."
+      </li>
+      <li>
+        "Three lanterns with a proved drawing win the "
+        <b>"electrician's seal"</b>
+        ", whether or not you pressed Check. It bears the number of spares that you had left, even 0. The list of nights shows each night's highest."
+      </li>
+    </ul>
     <h3>"Tricks of the trade"</h3>
     <ul>
       <li>

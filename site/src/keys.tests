@@ -19,3 +19,14 @@ test "a digit flips no stall while a rating is typed or the help is open" {
   tab.click("Got it")
   expect not tab.is_checked("Popcorn") and not tab.is_checked("Arcade")
 }
+
+test "the help explains ranges, checking and the seal, and lists the key that checks" {
+  tab = open_tab("/")
+  tab.click("How to play")
+  for term in ["range", "possible", "proved", "Check my drawing", "electrician's seal"] {
+    expect tab.count(css(".help b", text: term)) == 1
+  }
+
+  tab.click("Keys")
+  expect tab.has_text(css(".help details"), "Check my drawing")
+}
