@@ -247,7 +247,10 @@ pub fn Game.open(edit self, lineup: Lineup) {
 // The electrician's seal, which bears the number of spares left.
 pub fn Game.seal(self) -> Size? {
   spec is_perfect = @verdict is some(given) and given.lanterns() == 3
-  claim (result is not none) == (is_perfect and @evidence().check(@drawing) is :proved)
+  claim if @evidence().check(@drawing) returns answer {
+    (result is not none) == (is_perfect and answer is :proved)
+  }
+
   claim if result is some(number) { number == @spares and number <= @budget }
 
   if @was_proved and @verdict?.lanterns() == 3 { @spares } else { none }
