@@ -18,7 +18,7 @@ live entries = List.filled_by(@trials.size, at => Entry {
   number: at + 1,
   load: total_draw(play.stalls, @trials[at].lineup),
   blown: @trials[at].seen.blown,
-  fits: play.game.explains(@trials[at]),
+  fits: play.fits[at],
 })
 
 live columns = [

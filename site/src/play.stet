@@ -36,9 +36,12 @@ pub live night = @progress.night
 pub live market_number = @progress.number
 pub live stalls = @game.market.stalls
 pub live evidence = @game.evidence()
-pub live fitting = @game.notebook.count(trial => @game.explains(trial))
 pub live load = total_draw(@stalls, @switches)
 pub live prospect = @game.prospect(@switches)
+
+// Whether the drawing fits each trial, and how many it does.
+pub live fits = @game.notebook.map(trial => @game.explains(trial))
+pub live fitting = @fits.count(does => does)
 
 // What the switches are known to do. Nothing is secret once the night is over.
 pub live seen = if @game.is_over() {
