@@ -155,3 +155,15 @@ test "on eight stalls and four cords, it never misses a wiring that's one change
   if alike.size == 256 { return }
   expect lineups.first_where(lineup => lineup == found or not alike.has(lineup)) == found
 }
+
+test "a rival can need two cords that have never blown" {
+  stalls = street_of([5, 5, 1, 4, 1])
+  var drawing = Wiring(5, 6)
+  drawing.add_cord(:a, 4)
+  for place in [0, 2] { drawing.plug_in(:stall(place), :a) }
+  tried = [14, 26, 12, 8, 13, 27].map(bits => Lineup { bits: u8(bits) })
+  trials = notebook(sightings(stalls, drawing), tried)
+  all_on = Lineup.first(5)
+  expect searched(Evidence { stalls, cords: 2, trials }, drawing, [all_on]) is none
+  expect searched(Evidence { stalls, cords: 3, trials }, drawing, [all_on]) == all_on
+}
