@@ -3,8 +3,9 @@
 Nobody remembers how the night market was wired to its one generator. Blow fuses on purpose to find out.
 
 1. **Pick stalls and press Power on.** The notebook records which went dark. A lineup that holds is free, and each blown fuse takes a spare.
-2. **Draw the wiring** under the street. Add cords, drag plugs onto them (or press a plug and then a box), and set each fuse. The notebook ticks each trial that your drawing fits.
-3. **Open the market** with the lineup that brings the most visitors. You win a lantern for the drawing, one for staying lit and one for the busiest lineup. Then the real cords are dug up.
+2. **Draw the wiring** under the street. Add cords, drag plugs onto them (or press a plug and then a box), and set each fuse. The notebook ticks each trial that your drawing fits, and each fuse shows the ratings that would fit.
+3. **Check your drawing** (K). It's free, and says whether the notebook proves it, or what to try next.
+4. **Open the market** with the lineup that brings the most visitors. You win a lantern for the drawing, one for staying lit and one for the busiest lineup. All three with a proved drawing win the electrician's seal. Then the real cords are dug up.
 
 There are six nights, from four stalls and one cord to eight stalls and four cords, and each can deal new markets. The **?** button has the rules and the keys. Progress is saved in the browser.
 
@@ -63,7 +64,11 @@ Decided here, where the brief is silent:
 
 - Saves are in the browser's local storage, so a browser that's killed can lose its last minute of moves.
 - On a laptop, the booths' pictures shrink to make room for a deep drawing. At 1366 by 680, a chain of four cords still needs scrolling, and a chain of three that's dug up comes into view once the top of the results is scrolled away.
-- A player can edit their own save, to refund spares or claim lanterns. That doesn't matter, and nothing stops it.
+- In Chromium on the development machine, Check takes about 0.1 s on Saturday, and up to 1.5 s for the slowest notebook that a search for them found. If its worker can't be loaded, it runs on the page's own thread.
+- The opening settles the seal at once, so that no reload can lose it. That adds about 5 ms to opening or resuming a finished Saturday, and 0.4 s for the slowest notebook that was found.
+- A tab that's still running a version from before seals drops them all when it saves. Those whose markets are still open are won again.
+- On a phone, the booths shrink once a cord is plugged into a cord. The line on what the drawing predicts is below its buttons, and may need scrolling to.
+- A player can edit their own save, to refund spares or claim lanterns or seals. That doesn't matter, and nothing stops it.
 
 ## What's proved
 
@@ -73,24 +78,29 @@ These hold for every market, wiring and lineup, in any call that returns. The fi
 - **A trial** (market.stet). Its dark stalls and its count of blown fuses are those of the farthest-first rule, which brief.stet states separately. Something goes dark exactly when a fuse blows.
 - **The tree** (wiring.stet). Tracing a stall back to the generator follows its cords. Each fuse is checked once, farthest first. No edit makes a loop or a loose plug. Moving a plug, adding a cord and setting a rating each do that and nothing else. Removing a cord hands its plugs to the outlet that fed it, and leaves the rest alone.
 - **The verdict** (market.stet). A drawing is accepted exactly when it has the real blackout for every lineup, and otherwise the verdict names a lineup that it gets wrong. A lineup is the busiest exactly when it stays lit and none that stays lit brings more visitors. Each of the three prizes counts as one lantern.
-- **The night** (game.stet). The notebook holds only true results, with no lineup twice. Until the opening, a new lineup is recorded exactly when a stall is on and there's a spare in hand, and each fuse that it blows takes a spare while any are left. The spares are the budget less what the notebook cost, and never below zero. Redrawing changes only the drawing, and opening only adds the verdict.
+- **The night** (game.stet). The notebook holds only true results, with no lineup twice. Until the opening, a new lineup is recorded exactly when a stall is on and there's a spare in hand, and each fuse that it blows takes a spare while any are left. The spares are the budget less what the notebook cost, and never below zero. Redrawing changes only the drawing, and opening only adds the verdict and whether the drawing was proved.
 - **Every move** (game.stet), which is any method of Game, even one that's added later. None changes the buried market or the budget, alters an earlier trial or gives a spare back. Once the market is open, none changes anything.
 - **A lineup's visitors** (game.stet). Whether a lineup brings its crowd, blows a fuse or would bring its crowd if it holds is settled by the notebook and the stalls' crowds alone. One that's promised its crowd really stays lit, and one that's said to blow really does. Putting that into words is only tested.
 - **Auntie** (game.stet). Until the opening, she answers exactly those who have two spares. A paid tip is a lineup that the drawing gets wrong, goes in the notebook, and takes exactly two. She only approves a right drawing, and takes nothing for that or if the notebook already contradicts the drawing.
+- **Ranges** (ranges.stet). A rating is in a fuse's range exactly when setting it would make the drawing fit every trial.
+- **Check** (evidence.stet, game.stet). Its answer is settled by the stalls, the count of buried cords, the notebook and the drawing. It says that the drawing doesn't fit exactly when a trial doesn't, and names the earliest. The buried wiring always counts as possible. The other two answers rest on a search, which is only checked and tested, as the next section says.
+- **The seal** (game.stet, progress.stet). An opening wins it exactly when it has three lanterns and Check would say proved, and it bears the spares left. Saving a game or dealing the next market keeps the higher of the night's seal and that game's, and nothing else. A saved number counts exactly when it's from 0 to the night's spares. This stops short of the JSON, the storage and the list of nights.
 - **Dealing** (nights.stet). A market has its night's number of stalls and of cords, and its longest chain has the night's depth.
-- **Resuming** (progress.stet). Replaying a night's saved moves gives the very game that was saved, if its lineups had only that market's stalls. Saving one night leaves the others alone, and is refused exactly when that night differs from the version that the tab says it last saw. Within a market, a score that's won is kept, and none is made up. This stops short of the JSON and the browser's storage, and holds within one version of the page.
+- **Resuming** (progress.stet). Replaying a night's saved moves gives the very game that was saved, if its lineups had only that market's stalls. Saving one night leaves the others alone, and is refused exactly when that night differs from the version that the tab says it last saw. A score that's won is kept, into the next market too, and none is made up. This stops short of the JSON and the browser's storage, and holds within one version of the page.
 - **A damaged save** (salvage.stet). A save that reads as a whole, and has a night, is taken just as it is. Once any other has been split into nights, exactly those that can be read are kept, and damage is recorded exactly when one can't be or the list was broken. Saving a night clears that record. Splitting the text, noticing that the list is broken, finding the names and showing the notice are only tested.
 - **Asking first** (app.stet). The page only opens a market after a yes to "Open the market?", or to resume one that was open. Its command to deal again only runs after a yes to "Leave this market?", or on finding a game that's finished or just as it was dealt. This relies on Stet's experimental model of pages.
 - **Sound** (sound.stet, app.stet). One function sends every note to the speaker, and does so exactly when Sound is on. No claim stops new code from going around the speaker to the browser's audio.
-- **No slips in the rules.** No index, range or sum goes out of bounds in the code of lineup.stet, stalls.stet, fuses.stet, wiring.stet, market.stet or game.stet.
+- **No slips in the rules.** No index, range or sum goes out of bounds in the code of lineup.stet, stalls.stet, fuses.stet, wiring.stet, market.stet, game.stet, evidence.stet or ranges.stet.
 
 ## What's only checked or tested
 
 - **Each market is checked as it's dealt** (nights.stet). A solver that sees only what a player would (survey.stet) has to find an accepted drawing with three spares left. It makes more free trials than a person would care to. That the check is right is tested, by having the solver win each night's markets under the game's own rules. Each survey is proved to end, but that dealing ever finds a market is only tested.
+- **Check's search is checked on every call** (evidence.stet, game.stet). A lineup is only suggested once the game's own rules confirm a possible wiring that differs on it, so it's never in the notebook. A drawing is only called proved once it's confirmed to be accepted. If either failed, Check would panic and give no answer.
+- **That the search misses no possible wiring** is only tested (rivals.tests): against trying every wiring on streets of three to five stalls, and with rivals planted on eight stalls and four cords. So are the order of its suggestions, and that they prove each night's first ten markets within the spares and 40 trials (evidence.tests). Its speed was measured by hand.
 - **That a number deals the same market in every version** is tested on 101 markets of each night (known_markets.tests), and by loading a week as the first version saved it (play.tests).
 - **That damage to one night costs no other** is tested with a character lost, changed or added at every place in a save, with a save cut short at every length (salvage.tests), and on the page with ten kinds of damage to each night (damage.tests).
 - **That brief.stet says what the brief means** can't be proved. The blackouts and blown fuses are also tested against a recursive model (model.tests), on up to eight stalls and four cords.
-- **The rest of the page** is only tested: that each control makes the right move, its words and figures, that they give nothing away before a trial, the diagram's layout, dragging, keys, Undo, storage, keeping a best score from one market to the next, two tabs, that a yes is about the game that's there now, fitting a phone and a laptop, and that no control is covered. Page tests play and win all six nights.
+- **The rest of the page** is only tested: that each control makes the right move, its words and figures, that they give nothing away before a trial, the diagram's layout, dragging, keys, Undo, storage, keeping a best score and a seal from one market to the next, the seals of older saves, that an answer goes when it should and moves only the switches, two tabs, that a yes is about the game that's there now, fitting a phone and a laptop, and that no control is covered. Page tests play and win all six nights.
 - **That nothing else panics** is only tested.
 - **That a flip, a trial that holds and a blackout each start a sound,** and none does with Sound off, is tested with a fake speaker (sound.tests).
 - No test hears the real speaker or watches the animations.

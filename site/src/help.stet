@@ -54,7 +54,7 @@ pub view Help(on.close) {
       </li>
       <li>
         <b>"Check my drawing"</b>
-        " is free, and knows only what you do. It switches on the earliest trial that doesn't fit, or else a lineup that's still in doubt, for you to try. If there's neither, your drawing is proved."
+        " is free, and goes only by what you can see. It switches on the earliest trial that doesn't fit, or else a lineup that's still in doubt, for you to try. If there's neither, your drawing is proved. Its answer goes when your drawing or notebook changes."
       </li>
       <li>
         "Three lanterns with a proved drawing win the "
