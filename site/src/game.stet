@@ -227,6 +227,9 @@ pub fn Game.ask_auntie(edit self) -> Advice? {
   }
 
   lineup = @market.mistake_in(@drawing) else return Advice.looks_right
+
+  // The drawing fits the whole notebook, so a lineup that it gets wrong is a new one.
+  prove @can_try(lineup)
   @record(lineup, is_tip: true)
   Advice.remembers(lineup)
 }

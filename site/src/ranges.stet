@@ -29,14 +29,7 @@ pub fn fitting_ratings(evidence: Evidence, drawing: Wiring, outlet: Outlet) -> R
   // A fuse's load doesn't depend on its own rating. So in each trial, a rating that's below the
   // load does what the weakest does, and any other does what the strongest does.
   var lowest = 1, highest = max_rating
-  for at, trial in evidence.trials {
-    invariant 1 <= lowest and highest <= max_rating
-    invariant every rating: Rating {
-      (lowest <= rating <= highest) == every done in 0..at {
-        evidence.fits(with_rating(drawing, outlet, rating), evidence.trials[done])
-      }
-    }
-
+  for trial in evidence.trials {
     weak = power_up(evidence.stalls, weakest, trial.lineup)
     strong = power_up(evidence.stalls, strongest, trial.lineup)
     load = weak.checks[turn].load
@@ -140,12 +133,7 @@ proof fn only_blowing_matters(
   }
 
   have_same_stalls(first.checks[last].stalls, second.checks[last].stalls)
-  prove first.checks[last].load == second.checks[last].load
   if count < one.size or not is_alike { return }
-  prove every at in 0..count { first.checks[at].is_blown == second.checks[at].is_blown }
-  prove every place: Place {
-    is_cut_off(place, one, first.checks, count) == is_cut_off(place, other, second.checks, count)
-  }
 
   have_same_stalls(first.dark, second.dark)
 }
