@@ -43,6 +43,11 @@ Settled by the owner:
 - The results say whether the drawing was proved. With three lanterns, that wins the electrician's seal, which bears the number of spares left, even 0.
 - Each night keeps its highest seal, which survives all that a best score does. None is lost, lowered or made up. A saved seal that isn't from 0 to the night's spares counts as none. A market that was opened before there were seals wins its seal too.
 - At 1366 by 680, the ranges, Check and its answer are in view with the rest. At 360 by 800, with chains of up to two cords, the stalls, the drawing, Check, its answer and how many trials fit are in view together.
+- The market's number is shown with its night, before and after the opening, and can be read whole at both sizes. A night's first market is 1, and dealing goes on to the next number.
+- "Copy a link to this market" copies the page's own address with `?night=wednesday&market=12` on the end, and nothing else, and says so. If the browser won't copy it, the page shows the link instead.
+- Following a link goes to its night and makes its market that night's, with an empty notebook, the starting drawing and all its spares. A night that's at that market already is shown as it stands. A market that was left can be played again this way, and wins lanterns and seals like any other. The address then goes back to the plain one, and adds no step for Back.
+- A link's night is its name in lower case, and its number is in digits, from 0 to 4294967295. If it has only one of them, or either is wrong, a notice says that it names no market, and the page opens as it would have without it. Anything else in the address is ignored.
+- A link gives everyone the same market, and tells nothing of its wiring or of the sender's play. It never changes another night, or lowers a best score or a seal.
 
 Decided here, where the brief is silent:
 
@@ -56,8 +61,10 @@ Decided here, where the brief is silent:
 - Check suggests the heaviest lineup in doubt that the drawing says holds, and otherwise the lightest in doubt. It still names one when there's no spare left to try it.
 - Flipping switches, in any tab, leaves an answer standing. Asking "Open the market?" drops one that's pending, which would change the lineup behind the question.
 - Dealing a new market asks first if the old one is unopened and has a trial or any change to its drawing. Only the night's best score and highest seal are kept. A saved score that isn't from 0 to 3 counts as 0.
+- A link to another market asks first in just the same cases, since leaving can't be undone. It asks at the link's night, over the game that would be lost. After a no, the player stays in that game.
+- A link's number may have leading zeros, and if it gives a night or a market twice, the first counts. One that names no market also leaves a plain address. The market after 4294967295 is 0.
 - A night still counts as readable when the JSON around it is broken or cut short, if its own text is as the page wrote it. A field that's missing or misspelled takes its default, if it has one, and isn't counted as damage.
-- Dismissing the notice saves nothing, so it comes back after a reload, or for different damage. Choosing a night isn't a move. The text that a move replaces is kept under `night-market.week.unread`.
+- Dismissing the notice saves nothing, so it comes back after a reload, or for different damage. Choosing a night isn't a move. A link's new market replaces damaged text as a move does, but leaves the notice up in its tab until the next move or a reload. The text that a move replaces is kept under `night-market.week.unread`.
 - Tabs share each night. When one changes it, the others follow, forget their Undo and withdraw any question. A tab that has missed a change drops its next move and catches up.
 
 ## Limits
