@@ -4,6 +4,11 @@ h1 { flex: 1; font-size: 1.15rem; font-style: italic; font-weight: 400; line-hei
 .faulty { display: inline-block; animation: falter 7s step-end infinite }
 .rest { color: var(--amber) }
 
+.nights { padding-block: 0 }
+.moon { display: flex }
+.tonight { display: grid; text-align: start; line-height: 15px; white-space: nowrap }
+.tonight small { font-size: 12px; line-height: 13px }
+
 .night { flex: 1; display: grid; min-width: 130px; padding: 5px 4px; line-height: 1.25 }
 small { color: var(--haze) }
 .won { display: grid; grid-template-columns: repeat(3, 18px); gap: 2px }
@@ -14,4 +19,8 @@ small { color: var(--haze) }
   .masthead { padding-inline: 14px 6px }
   .neon { font-size: 1.5rem }
   .rest { display: block; font-size: .8rem }
+
+  /* These make room for a number of ten digits. */
+  .moon { display: none }
+  .nights { gap: 2px; padding-inline: 8px 4px }
 }

@@ -18,11 +18,18 @@ pub view Masthead() {
       <span class="rest">" at the Night Market"</span>
     </h1>
     <menus.Menu
+      class="nights"
       aria-label="{play.night.label}: choose a night"
+      aria-describedby="market-number"
       placement={floating.Placement { align: :end }}
     >
       view label() {
-        <Icon name={icons.moon_star}/>{play.night.label}<Icon name={icons.chevron_down}/>
+        <span class="moon"><Icon name={icons.moon_star}/></span>
+        <span class="tonight">
+          {play.night.label}
+          <small id="market-number">"Market {play.market_number}"</small>
+        </span>
+        <Icon name={icons.chevron_down}/>
       }
       for night in Night.all { <NightItem night={night}/> }
       <menus.MenuItem on.click={leaving.ask_and_deal()}>

@@ -1,5 +1,8 @@
-import test_tabs { css, open_tab }
-import ./player { draw_monday, open_with, set_fuse, try_out }
+import test_tabs { BoundingBox, BrowserTab, css, open_tab }
+import ./nights { Night }
+import ./player { ask_to_deal, draw_monday, market_shown, open_muted, open_with, set_fuse, try_out }
+import ./progress { Progress }
+import ./reach { expect_inside, load, open_still }
 
 with test_tabs
 
@@ -57,4 +60,33 @@ test "the sound stays off once it's been turned off" {
   tab.click("Sound")
   tab.reload()
   expect tab.attribute("Sound", "aria-pressed") == "false"
+}
+
+test "the market's number is shown with its night, before and after the opening" {
+  tab = open_muted()
+  expect market_shown(tab) == "Monday Market 1"
+  ask_to_deal(tab)
+  expect market_shown(tab) == "Monday Market 2"
+  open_with(tab, [tab.texts(css(".stall .name"))[0]])
+  expect market_shown(tab) == "Monday Market 2"
+  tab.click("On to Tuesday")
+  expect market_shown(tab) == "Tuesday Market 1"
+}
+
+fn places(tab: BrowserTab) -> List<BoundingBox> {
+  tab.bounding_boxes(css(".masthead, .masthead .icon, h1 .neon, .lever, .stall, .box, .checker"))
+}
+
+test "the longest number can be read whole on a laptop and a phone, and moves nothing else" {
+  set_time_limit(120s)
+  (width, height) = each((1366, 680), (360, 800))
+  tab = open_still(width, height)
+  for night in [Night.wednesday, Night.saturday] {
+    load(tab, Progress { night })
+    before = places(tab)
+    load(tab, Progress { night, number: 4294967295 })
+    expect market_shown(tab) == "{night.label} Market 4294967295" and places(tab) == before
+    expect_inside(tab, "#market-number", ".nights")
+    expect not tab.overflows_horizontally(css("html, .masthead, h1, .nights, #market-number"))
+  }
 }

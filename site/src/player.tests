@@ -25,6 +25,9 @@ pub fn pick(tab: BrowserTab, wanted: [Str]) {
 
 pub fn switched_on(tab: BrowserTab) -> List<Text> { tab.texts(css(".stall:not(.is-off) .name")) }
 
+// The night and the market's number, as in "Monday Market 1".
+pub fn market_shown(tab: BrowserTab) -> Text { tab.texts(css(".tonight"))[0] }
+
 // Puts the page in a game of a night's first market.
 pub fn load_game(tab: BrowserTab, night: Night, game: Game) {
   saved = Progress { night }.updated(game, Lineup {})
