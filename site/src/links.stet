@@ -1,0 +1,22 @@
+// A link to a market, which is its night and its number.
+import ./nights { Night }
+
+// It holds nothing else, so it can't tell of the wiring or of anyone's play.
+pub data Link { night: Night, number: u32 }
+
+// `page` is the page's own address, with no query.
+pub fn Link.address(self, page: Str) -> Text { "{page}?night={@night.name}&market={@number}" }
+
+// What an address asks for.
+pub type Request = nothing | no_market | market(Link)
+
+// `night` and `market` are those parameters of the address, if it has them.
+pub fn read_link(night: Str?, market: Str?) -> Request {
+  if night is none and market is none { return :nothing }
+  :market(named(night, market) else return :no_market)
+}
+
+fn named(night: Str?, market: Str?) -> Link? {
+  number = try (try market).parse_digits(10)
+  Link { night: try Night.from_name(try night), number: try u32.of(number) }
+}
