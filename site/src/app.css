@@ -24,3 +24,6 @@
   .stage { --gutter: 4px }
   .desk { position: static; height: auto }
 }
+
+/* Beside the stage, a notice lies over the foot of the notebook, clear of the desk's buttons. */
+@media (min-width: 981px) { .notices { --toasts-inset: auto 18px 184px auto } }

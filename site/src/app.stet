@@ -1,4 +1,5 @@
 import widgets/dialog { ConfirmDialog }
+import widgets/toasts { ToastList }
 import widgets/tooltips { Tooltips }
 import ./auntie { Auntie }
 import ./damage { DamageNotice }
@@ -12,6 +13,7 @@ import ./opening { Opening }
 import ./play
 import ./progress { Progress }
 import ./results { Results }
+import ./sharing
 import ./sound
 import ./speaker { Speaker, WebAudio }
 import ./street { Street }
@@ -23,7 +25,7 @@ claim before play.open_market() { dialog.confirm(title: "Open the market?") retu
 claim never uses Game.open except [play.open_market, Progress.resumed]
 
 // Nor can leaving a market be undone, so that takes a yes too, unless there's nothing to lose.
-claim before play.deal_again() {
+claim before play.deal_market(_) {
   dialog.confirm(title: "Leave this market?") returned true or Game.is_under_way returned false
 }
 
@@ -50,6 +52,7 @@ view Page() {
       }
     </aside>
     <DamageNotice/>
+    <ToastList class="notices"/>
     <ConfirmDialog/>
     <Tooltips/>
   </div>

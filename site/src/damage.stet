@@ -1,5 +1,5 @@
 // The notice that the save is damaged.
-import widgets/toasts { ToastList }
+import widgets/toasts
 import ./play
 import ./progress { Week }
 import ./words
@@ -25,6 +25,4 @@ pub view DamageNotice() {
     text = notice(play.week) else return
     _ = await toasts.show_with_button(text, "Got it", kind: :warning, duration: 0s)
   }
-
-  <ToastList class="notices"/>
 }

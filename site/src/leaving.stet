@@ -2,11 +2,14 @@
 import widgets/dialog
 import ./play
 
-pub action ask_and_deal() {
+pub fn deal_next() { ask_and_deal(play.market_number +% 1) }
+
+// `reason` opens the question, for a player who may not be expecting it.
+pub action ask_and_deal(number: u32, reason: Str = "") {
   skip if running
 
   if play.game.is_under_way() {
-    detail = "This market's notebook and drawing will be thrown away."
+    detail = "{reason}This market's notebook and drawing will be thrown away."
     if not await dialog.confirm(
       "Leave this market?",
       detail: detail,
@@ -17,7 +20,7 @@ pub action ask_and_deal() {
     }
   }
 
-  play.deal_again()
+  play.deal_market(number)
 }
 
 // If another tab changes the game, the question is no longer about what would be thrown away.

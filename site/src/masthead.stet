@@ -32,7 +32,7 @@ pub view Masthead() {
         <Icon name={icons.chevron_down}/>
       }
       for night in Night.all { <NightItem night={night}/> }
-      <menus.MenuItem on.click={leaving.ask_and_deal()}>
+      <menus.MenuItem on.click={leaving.deal_next()}>
         <Icon name={icons.shuffle}/>"Deal a new market"
       </menus.MenuItem>
     </menus.Menu>

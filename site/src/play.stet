@@ -109,8 +109,8 @@ pub fn go_to(chosen: Night) {
   @last_night.set(chosen)
 }
 
-pub fn deal_again() {
-  next = @progress.next_market(@game)
+pub fn deal_market(number: u32) {
+  next = @progress.with_market(number, @game)
   if store(next) { resume(next) }
 }
 

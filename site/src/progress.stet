@@ -120,12 +120,12 @@ pub fn Progress.updated(self, game: Game, switches: Lineup) -> Progress {
 
 // The game that's left may have a seal that was never saved, if it was opened before there were
 // any.
-pub fn Progress.next_market(self, left: Game) -> Progress {
+pub fn Progress.with_market(self, number: u32, left: Game) -> Progress {
   claim result.night == @night and result.best_score() == @best_score()
   claim if left.budget == @night.spares { @passes_seal_to(result, left) }
 
   seal = SavedSeal { spares: higher(@best_seal(), left.seal()) }
-  Progress { night: @night, number: @number +% 1, seal, best: @best_score() }
+  Progress { night: @night, number, seal, best: @best_score() }
 }
 
 // The nights that may have been won before there were seals. Their switches don't matter.

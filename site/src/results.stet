@@ -18,7 +18,7 @@ pub view Results(verdict: Verdict) {
     <div class="top">
       <h2 class="score">"{cheer(verdict.lanterns())} {verdict.lanterns()} of 3 lanterns."</h2>
       <Proof/>
-      <button on.click={leaving.ask_and_deal()}>"Another {play.night.label}"</button>
+      <button on.click={leaving.deal_next()}>"Another {play.night.label}"</button>
       if play.night.next() is some(next) {
         <button class="primary" on.click={play.go_to(next)}>"On to {next.label}"</button>
       }

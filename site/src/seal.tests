@@ -14,7 +14,7 @@ fn sealed(spares: Int) -> Text {
 }
 
 // What the list of nights says of one. Its picture of the seal has to agree.
-fn listed(tab: BrowserTab, night: Str) -> Text {
+pub fn listed(tab: BrowserTab, night: Str) -> Text {
   tab.click(css(".masthead [aria-haspopup]"))
   item = "[role=menuitemradio][aria-label^='{night}']"
   label = tab.attribute(css(item), "aria-label") else panic("every night has a label")

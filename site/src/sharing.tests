@@ -1,0 +1,272 @@
+// Following links on the page.
+import json
+import test_tabs { BrowserTab, css, open_blank_tab, wait }
+import ./nights { Night }
+import ./player { ask_to_deal, draw_monday, market_shown, open_muted, open_with, try_out }
+import ./progress { Progress, Week }
+import ./samples { after_trials, played }
+import ./seal { listed }
+import ./seals { SavedSeal }
+
+with test_tabs
+
+const week_key = "night-market.week"
+const no_market = "That link names no market."
+const wednesday_12 = "Popcorn 5 A, Grill 8 A, Noodles 7 A, Goldfish 6 A, Boba 2 A, Arcade 3 A"
+
+// A muted browser whose first page is at this address.
+fn follow(address: Str, browser: Str = "tab") -> BrowserTab {
+  tab = open_blank_tab(browser: browser)
+  tab.store(:local, "night-market.muted", "true")
+  tab.visit(address)
+  tab
+}
+
+fn street(tab: BrowserTab) -> Text {
+  tab.texts(css(".stall :is(.name, .draw)")).chunks(2).map(stall => stall.join(" ")).join(", ")
+}
+
+fn expect_at(tab: BrowserTab, market: Str, trials: Int, spares: Int) {
+  expect market_shown(tab) == market and tab.count(css(".amps")) == trials
+  expect tab.texts(css(".spares-left")) == ["{spares} spare fuses"] and tab.address() == "/"
+}
+
+fn try_all(tab: BrowserTab) {
+  try_out(tab, tab.texts(css(".stall .name")).map(name => name[..]))
+}
+
+test "a link deals its market and leaves a plain address, and a reload carries on there" {
+  tab = follow("/?night=wednesday&market=12")
+  expect_at(tab, "Wednesday Market 12", 0, 10)
+  expect street(tab) == wednesday_12 and not tab.is_visible(no_market)
+  try_all(tab)
+  expect tab.texts(css(".headline")) == ["Grill and Noodles went dark, and 1 fuse blew."]
+  tab.reload()
+  expect_at(tab, "Wednesday Market 12", 1, 9)
+}
+
+test "a link adds no step for Back" {
+  tab = follow("/?from=before")
+  tab.visit(each("/?night=wednesday&market=12#top", "/?night=sunday&market=3"))
+  expect tab.address() == "/"
+  tab.back()
+  expect tab.address() == "/?from=before"
+}
+
+test "a link to the night's own market keeps its results, and one to another keeps its prizes" {
+  set_time_limit(120s)
+  tab = open_muted()
+  for lineup in [
+    "Noodles Ices Popcorn Arcade",
+    "Ices Arcade",
+    "Popcorn Arcade",
+    "Noodles Ices Popcorn",
+  ] {
+    try_out(tab, lineup.words().list())
+  }
+
+  draw_monday(tab)
+  open_with(tab, ["Ices", "Popcorn"])
+  results = tab.screen()
+  tab.visit("/?night=monday&market=1")
+  expect tab.screen() == results and tab.count(css(".proof .seal", text: "5")) == 1
+
+  tab.visit("/?night=monday&market=7")
+  expect_at(tab, "Monday Market 7", 0, 7)
+  expect street(tab) == "Noodles 2 A, Popcorn 4 A, Karaoke 5 A, Goldfish 6 A"
+  expect tab.count(css(".box")) == 1 and tab.value("Generator fuse, in amps") == "17"
+  expect listed(tab, "Monday") == "3 of 3 lanterns, seal of 5"
+  ask_to_deal(tab)
+  for _ in 0..2 {
+    expect_at(tab, "Monday Market 8", 0, 7)
+    expect street(tab) == "Popcorn 3 A, Karaoke 2 A, Boba 5 A, Arcade 6 A"
+    tab.reload()
+  }
+}
+
+test "a link leaves the night that was being played, and ignores the rest of the address" {
+  tab = open_muted()
+  try_all(tab)
+  tab.visit("/?night=wednesday&market=12&from=chat")
+  expect_at(tab, "Wednesday Market 12", 0, 10)
+  tab.click("Wednesday: choose a night")
+  tab.click("Monday, 0 of 3 lanterns")
+  expect_at(tab, "Monday Market 1", 1, 6)
+}
+
+test "neither the order of a link's parts nor anything beside them matters" {
+  tab = follow(
+    each("/?a=%ff&market=012&b&night=wednesday#c", "/?night=wednesday&market=12&market=3")
+  )
+  expect_at(tab, "Wednesday Market 12", 0, 10)
+}
+
+test "a link that names no market gives a notice, and saves nothing" {
+  tab = follow(
+    each(
+      "/?night=sunday&market=3",
+      "/?night=friday",
+      "/?market=3",
+      "/?night=friday&market=-1",
+      "/?night=friday&market=2.5",
+      "/?night=friday&market=4294967296",
+      "/?night=friday&market=%ff",
+      "/?night=&market=",
+      "/?night",
+    )
+  )
+
+  wait(10m)
+  expect tab.is_visible(no_market) and tab.stored_keys(:local) == ["night-market.muted"]
+  expect_at(tab, "Monday Market 1", 0, 7)
+  tab.click("Dismiss")
+  expect not tab.is_visible(no_market)
+}
+
+test "after a link that names no market, the last night carries on" {
+  tab = follow("/?night=wednesday&market=12")
+  try_all(tab)
+  tab.visit("/?night=friday&market=x")
+  expect tab.is_visible(no_market)
+  expect_at(tab, "Wednesday Market 12", 1, 9)
+}
+
+test "an address that has no link gives no notice, and is left alone" {
+  tab = follow("/?from=chat")
+  expect not tab.is_visible(no_market) and market_shown(tab) == "Monday Market 1"
+  expect tab.address() == "/?from=chat"
+}
+
+test "the lowest and highest numbers are markets, and dealing goes round from one to the other" {
+  tab = follow("/?night=saturday&market=4294967295")
+  expect_at(tab, "Saturday Market 4294967295", 0, 16)
+  expect street(tab)
+    == "Boba 9 A, Popcorn 3 A, Goldfish 7 A, Grill 4 A, Ices 2 A, Arcade 5 A, Noodles 8 A, Karaoke 6 A"
+  tab.visit("/?night=monday&market=0")
+  expect street(tab) == "Noodles 6 A, Arcade 5 A, Ices 3 A, Goldfish 2 A"
+  tab.visit("/?night=monday&market=4294967295")
+  ask_to_deal(tab)
+  expect_at(tab, "Monday Market 0", 0, 7)
+}
+
+test "a market that was left can be played again, and wins lanterns and a seal" {
+  set_time_limit(120s)
+  tab = open_muted()
+  try_all(tab)
+  ask_to_deal(tab)
+  tab.click("Leave it")
+  tab.visit("/?night=monday&market=1")
+  expect_at(tab, "Monday Market 1", 0, 7)
+  for lineup in [
+    "Noodles Ices Popcorn Arcade",
+    "Ices Arcade",
+    "Popcorn Arcade",
+    "Noodles Ices Popcorn",
+  ] {
+    try_out(tab, lineup.words().list())
+  }
+
+  draw_monday(tab)
+  open_with(tab, ["Ices", "Popcorn"])
+  expect listed(tab, "Monday") == "3 of 3 lanterns, seal of 5"
+}
+
+// Every night is under way, and has a best score and a seal.
+fn busy_week(last_night: Night) -> BrowserTab {
+  tab = open_muted()
+  tab.store(:local, week_key, json.encode(Week { nights: Night.all.map(played) }))
+  tab.store(:local, "night-market.night", json.encode(last_night))
+  tab
+}
+
+fn saved_week(tab: BrowserTab) -> Week {
+  json.decode<Week>(tab.stored(:local, week_key) else panic("the week was saved"))
+}
+
+test "a link to a game that's under way shows it as it stands, and asks nothing" {
+  tab = busy_week(each(Night.monday, Night.wednesday))
+  before = saved_week(tab)
+  tab.visit("/?night=wednesday&market=1")
+  expect tab.count(css("dialog")) == 0 and saved_week(tab) == before
+  tab.reload()
+  expect_at(tab, "Wednesday Market 1", 1, 9)
+}
+
+test "a link doesn't throw out a game that's under way without a yes" {
+  tab = busy_week(each(Night.monday, Night.wednesday))
+  before = saved_week(tab)
+  tab.visit("/?night=wednesday&market=12")
+  expect tab.is_visible(
+    "The link is to Wednesday's market 12. This market's notebook and drawing will be thrown away."
+  )
+
+  match each("cancel", "escape", "reload") {
+    "cancel" => tab.click("Cancel")
+    "escape" => tab.press("escape")
+    else => tab.reload()
+  }
+
+  expect tab.count(css("dialog")) == 0 and saved_week(tab) == before
+  expect_at(tab, "Wednesday Market 1", 1, 9)
+}
+
+test "after a yes, a link has changed only its own night, which keeps its score and its seal" {
+  tab = busy_week(:monday)
+  linked = Night.all[each(0..Night.all.size)]
+  tab.visit("/?night={linked.name}&market=12")
+  tab.click("Leave it")
+  expect_at(tab, "{linked.label} Market 12", 0, linked.spares)
+  for night in Night.all {
+    was = played(night)
+    afresh = Progress { night, number: 12, seal: was.seal, best: was.best }
+    expect saved_week(tab).progress(night) == if night == linked { afresh } else { was }
+  }
+}
+
+test "a link keeps the seal of a market that was opened before there were seals" {
+  var game = after_trials(:monday, [15, 10, 12, 7])
+  game.open(game.market.busiest())
+  unsealed = Progress {
+    ..Progress { night: :monday }.updated(game, game.market.busiest()),
+    seal: SavedSeal {},
+  }
+
+  tab = follow("/?night=friday&market=1")
+  tab.store(:local, week_key, json.encode(Week { nights: [unsealed] }))
+  tab.visit("/?night=monday&market=7")
+  expect_at(tab, "Monday Market 7", 0, 7)
+  expect listed(tab, "Monday") == "3 of 3 lanterns, seal of 5"
+}
+
+test "another tab follows a link in its own night, and isn't moved by one to another" {
+  first = open_muted()
+  _ = follow("/?night=monday&market=7")
+  expect_at(first, "Monday Market 7", 0, 7)
+  _ = follow("/?night=wednesday&market=12")
+  expect_at(first, "Monday Market 7", 0, 7)
+}
+
+test "a link's question is withdrawn if another tab plays on" {
+  first = open_muted()
+  try_out(first, ["Ices"])
+  second = follow("/?night=monday&market=7")
+  expect second.is_visible("Leave it")
+  try_out(first, ["Noodles"])
+  expect not second.is_visible("Leave it")
+  for tab in [first, second] { expect_at(tab, "Monday Market 1", 2, 7) }
+}
+
+test "a link is followed even if nothing can be saved" {
+  tab = open_muted()
+  tab.set_storage_full(true)
+  tab.visit("/?night=wednesday&market=12")
+  try_all(tab)
+  expect_at(tab, "Wednesday Market 12", 1, 9)
+}
+
+test "a link that's opened in a background tab is followed there" {
+  tab = open_muted()
+  tab.hide()
+  tab.visit("/?night=wednesday&market=12")
+  expect saved_week(tab).progress(:wednesday).number == 12
+}
