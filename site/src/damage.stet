@@ -20,9 +20,9 @@ fn notice(week: Week) -> Text? {
 pub view DamageNotice() {
   // A toast that has a button goes when its caller stops, so this one can't outlast its damage.
   task tell {
-    restart on play.week.damage
+    restart on play.week_as_found.damage
 
-    text = notice(play.week) else return
+    text = notice(play.week_as_found) else return
     _ = await toasts.show_with_button(text, "Got it", kind: :warning, duration: 0s)
   }
 }

@@ -2,7 +2,7 @@
 import json
 import test_tabs { BrowserTab, css, wait }
 import ./nights { Night }
-import ./player { open_muted }
+import ./player { ask_to_deal, open_muted }
 import ./progress { Week }
 import ./samples { played }
 
@@ -162,4 +162,25 @@ test "on a laptop, the notice lies over nothing but the notebook" {
   for part in tab.bounding_boxes(css(".stage, .auntie, .opening")) {
     expect not toast.overlaps(part)
   }
+}
+
+test "a link that saves over damage leaves the notice up, until a move in either tab" {
+  damaged = week_of([won_monday, bad_friday])
+  (tab, other) = (open_muted(), open_muted())
+  tab.store(:local, week_key, damaged)
+  tab.visit("/?night={each("wednesday", "friday")}&market=12")
+  wait(10m)
+  expect tab.is_visible(friday_notice) and tab.stored(:local, "{week_key}.unread") == damaged
+  expect tab.is_visible("Market 12") and other.count(css(".amps")) == 1
+  (if each(true, false) { tab } else { other }).click(css(".stall:last-child"))
+  expect not has_notice(tab)
+}
+
+test "after a link, the notice still says that the whole week starts afresh" {
+  tab = open_muted()
+  tab.store(:local, week_key, "[")
+  tab.visit("/?night=monday&market=7")
+  expect tab.is_visible(week_notice) and tab.is_visible("Market 7")
+  ask_to_deal(tab)
+  expect not has_notice(tab)
 }

@@ -4,11 +4,11 @@ import ./play
 
 pub fn deal_next() { ask_and_deal(play.market_number +% 1) }
 
-// `reason` opens the question, for a player who may not be expecting it.
-pub action ask_and_deal(number: u32, reason: Str = "") {
+pub action ask_and_deal(number: u32, is_link: Bool = false) {
   skip if running
 
   if play.game.is_under_way() {
+    reason = if is_link { "The link is to {play.night.label}'s market {number}. " } else { "" }
     detail = "{reason}This market's notebook and drawing will be thrown away."
     if not await dialog.confirm(
       "Leave this market?",
@@ -20,7 +20,7 @@ pub action ask_and_deal(number: u32, reason: Str = "") {
     }
   }
 
-  play.deal_market(number)
+  play.deal_market(number, is_link)
 }
 
 // If another tab changes the game, the question is no longer about what would be thrown away.

@@ -31,7 +31,12 @@ pub var sitting = 0
 // Whether the power has only just come on, as opposed to being looked up in the notebook.
 pub var is_fresh = false
 
+// The week as a link found it, until the next move. A link saves as the page opens, before anyone
+// could have read of the damage that it replaces.
+var week_before_link: Week? = none
+
 pub live week = @saved_week.value
+pub live week_as_found = @week_before_link else @week
 pub live night = @progress.night
 pub live market_number = @progress.number
 pub live stalls = @game.market.stalls
@@ -52,6 +57,7 @@ pub live seen = if @game.is_over() {
 
 // A tab that has missed another's save catches up instead, and returns false.
 fn store(latest: Progress) -> Bool {
+  @week_before_link = none
   known = @progress
   (damage, is_kept) = @saved_week.change(it => (copy it.damage, it.keep(latest, known)))
 
@@ -73,6 +79,7 @@ fn resume(saved: Progress) {
 
 // Another tab has saved, perhaps in this same night.
 fn catch_up() {
+  @week_before_link = none
   saved = @week.progress(@night)
   if saved != @progress { resume(saved) }
 }
@@ -109,9 +116,11 @@ pub fn go_to(chosen: Night) {
   @last_night.set(chosen)
 }
 
-pub fn deal_market(number: u32) {
-  next = @progress.with_market(number, @game)
-  if store(next) { resume(next) }
+pub fn deal_market(number: u32, is_link: Bool) {
+  (found, next) = (@week, @progress.with_market(number, @game))
+  if not store(next) { return }
+  resume(next)
+  if is_link { @week_before_link = found }
 }
 
 pub fn set_switches(lineup: Lineup) {

@@ -24,8 +24,5 @@ task follow_link {
 
   // A change of night withdraws any question, so this one has to come after it.
   await next_draw()
-  leaving.ask_and_deal(
-    link.number,
-    reason: "The link is to {link.night.label}'s market {link.number}. ",
-  )
+  leaving.ask_and_deal(link.number, is_link: true)
 }
