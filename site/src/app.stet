@@ -2,6 +2,7 @@ import widgets/dialog { ConfirmDialog }
 import widgets/toasts { ToastList }
 import widgets/tooltips { Tooltips }
 import ./auntie { Auntie }
+import ./copier { BrowserCopier, Copier }
 import ./damage { DamageNotice }
 import ./editor { Editor }
 import ./excavation { Excavation }
@@ -13,7 +14,7 @@ import ./opening { Opening }
 import ./play
 import ./progress { Progress }
 import ./results { Results }
-import ./sharing
+import ./sharing { UncopiedLink }
 import ./sound
 import ./speaker { Speaker, WebAudio }
 import ./street { Street }
@@ -32,7 +33,7 @@ claim before play.deal_market(_, _) {
 // Every note goes through the one function that heeds the Sound button.
 claim never uses Speaker except [sound.tone]
 
-with Speaker = WebAudio {}
+with Speaker = WebAudio {}, Copier = BrowserCopier {}
 
 view Page() {
   <div class="market dark" on.keydown={keys.press(event)}>
@@ -51,6 +52,7 @@ view Page() {
         <Opening/>
       }
     </aside>
+    <UncopiedLink/>
     <DamageNotice/>
     <ToastList class="notices"/>
     <ConfirmDialog/>

@@ -7,6 +7,7 @@ import ./leaving
 import ./nights { Night }
 import ./play
 import ./results { Lantern, Seal }
+import ./sharing
 import ./sound
 
 pub view Masthead() {
@@ -34,6 +35,9 @@ pub view Masthead() {
       for night in Night.all { <NightItem night={night}/> }
       <menus.MenuItem on.click={leaving.deal_next()}>
         <Icon name={icons.shuffle}/>"Deal a new market"
+      </menus.MenuItem>
+      <menus.MenuItem on.click={sharing.copy_link()}>
+        <Icon name={icons.link}/>"Copy a link to this market"
       </menus.MenuItem>
     </menus.Menu>
     <button

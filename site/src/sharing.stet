@@ -1,7 +1,9 @@
-// Following the link that the page was opened with.
+// Following the link that the page was opened with, and copying a market's link.
 import browser
 import router
+import widgets/dialog { Dialog }
 import widgets/toasts
+import ./copier { Copier }
 import ./leaving
 import ./links { Link, read_link }
 import ./play
@@ -25,4 +27,31 @@ task follow_link {
   // A change of night withdraws any question, so this one has to come after it.
   await next_draw()
   leaving.ask_and_deal(link.number, is_link: true)
+}
+
+// The link that the browser wouldn't copy.
+var uncopied: Text? = none
+
+pub action copy_link() {
+  restart if running
+
+  address = Link { night: play.night, number: play.market_number }.address(plain_address())
+  if await Copier.write(address) is :copied {
+    toasts.show("Link copied.", kind: :success)
+  } else {
+    @uncopied = address
+  }
+}
+
+pub view UncopiedLink() {
+  if @uncopied is some(address) {
+    <Dialog aria-label="Link to this market" on.close={@uncopied = none}>
+      <h2>"Link to this market"</h2>
+      <label>
+        "Your browser wouldn't copy it, so copy it from here."
+        <textarea readonly autofocus value={address} on.mount={element.select()}></textarea>
+      </label>
+      <footer><button class="primary" on.click={@uncopied = none}>"Done"</button></footer>
+    </Dialog>
+  }
 }

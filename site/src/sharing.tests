@@ -1,9 +1,11 @@
-// Following links on the page.
+// Following and copying links on the page.
 import json
 import test_tabs { BrowserTab, css, open_blank_tab, wait }
+import url
 import ./nights { Night }
 import ./player { ask_to_deal, draw_monday, market_shown, open_muted, open_with, try_out }
 import ./progress { Progress, Week }
+import ./reach { expect_inside }
 import ./samples { after_trials, played }
 import ./seal { listed }
 import ./seals { SavedSeal }
@@ -269,4 +271,73 @@ test "a link that's opened in a background tab is followed there" {
   tab.hide()
   tab.visit("/?night=wednesday&market=12")
   expect saved_week(tab).progress(:wednesday).number == 12
+}
+
+fn copy_link_in(tab: BrowserTab) {
+  tab.click(css(".nights"))
+  tab.click("Copy a link to this market")
+}
+
+// The link's path and all that follows it. It has to name the site too.
+fn on_site(link: Str) -> Text {
+  expect url.parse(link)?.normalized_scheme() is some("http" | "https")
+  "/{(link.cut_text("://").1 else panic("it has a scheme")).cut('/').1 else panic("it has a path")}"
+}
+
+test "a copied link gives a friend the same market, and none of the sender's play" {
+  tab = follow("/?night=wednesday&market=12")
+  try_all(tab)
+  if each(true, false) { open_with(tab, ["Boba"]) }
+  tab.visit("/?from=chat#top")
+  before = saved_week(tab)
+  copy_link_in(tab)
+  link = on_site(tab.copied() else panic("nothing was copied"))
+  expect link == "/?night=wednesday&market=12" and saved_week(tab) == before
+  expect tab.is_visible("Link copied.") and tab.count(css("dialog")) == 0
+
+  friend = follow(link, browser: "friend")
+  expect street(friend) == wednesday_12
+  expect_at(friend, "Wednesday Market 12", 0, 10)
+}
+
+test "the link is to the market that's showing now" {
+  tab = follow("/?night=wednesday&market=12")
+  tab.click("Wednesday: choose a night")
+  tab.click("Monday, 0 of 3 lanterns")
+  ask_to_deal(tab)
+  copy_link_in(tab)
+  expect tab.copied().map(link => on_site(link)) == "/?night=monday&market=2"
+}
+
+type Refusal {}
+
+Refusal is Copier {
+  fn write(self, _text: Str) -> Copier.write { :refused }
+}
+
+test "if the browser won't copy the link, it's shown, and isn't said to be copied"
+    with Copier = Refusal {} {
+  tab = follow("/?night=wednesday&market=12")
+  copy_link_in(tab)
+  expect on_site(tab.value(css("textarea"))) == "/?night=wednesday&market=12"
+  expect tab.is_focused(css("textarea")) and not tab.screen().contains("copied")
+  tab.press("c")
+  if each(true, false) { tab.click("Done") } else { tab.press("escape") }
+  expect tab.count(css("dialog")) == 0 and tab.count(css(".box")) == 1
+}
+
+test "the list of nights and the longest link fit a laptop and a phone" with Copier = Refusal {} {
+  (width, height) = each((1366, 680), (360, 800))
+  tab = follow("/?night=wednesday&market=4294967295")
+  tab.resize(width, height)
+  for (step, part) in [(css(".nights"), "[role=menu]"), ("Copy a link to this market", "dialog")] {
+    tab.click(step)
+    wait(1s)
+    box = tab.bounding_box(css(part))
+    expect box.x >= 0.0 and box.x + box.width <= F64(width)
+    expect box.y >= 0.0 and box.y + box.height <= F64(height)
+  }
+
+  expect_inside(tab, "textarea", "dialog")
+  expect not tab.overflows_horizontally(css("textarea"))
 }
