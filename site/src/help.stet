@@ -62,6 +62,17 @@ pub view Help(on.close) {
         ", whether or not you pressed Check. It bears the number of spares that you had left, even 0. The list of nights shows each night's highest."
       </li>
     </ul>
+    <h3>"Sending a market to a friend"</h3>
+    <ul>
+      <li>
+        "Each market has a number, which is shown with its night. "
+        <b>"Copy a link to this market"</b>
+        " is in the list of nights. The link gives everyone the same market, and tells nothing of its wiring or of your play."
+      </li>
+      <li>
+        "Following a link starts its market afresh, unless that night is at it already. It asks first if that would throw away a game that's under way. Your lanterns, seals and other nights are kept."
+      </li>
+    </ul>
     <h3>"Tricks of the trade"</h3>
     <ul>
       <li>

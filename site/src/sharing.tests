@@ -341,3 +341,9 @@ test "the list of nights and the longest link fit a laptop and a phone" with Cop
   expect_inside(tab, "textarea", "dialog")
   expect not tab.overflows_horizontally(css("textarea"))
 }
+
+test "the help tells of links" {
+  tab = open_muted()
+  tab.click("How to play")
+  expect tab.has_text(css("dialog"), "Copy a link to this market is in the list of nights.")
+}
