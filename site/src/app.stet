@@ -30,6 +30,8 @@ claim before play.deal_market(_, _) {
   dialog.confirm(title: "Leave this market?") returned true or Game.is_under_way returned false
 }
 
+claim never uses Progress.with_market except [play.deal_market]
+
 // Every note goes through the one function that heeds the Sound button.
 claim never uses Speaker except [sound.tone]
 

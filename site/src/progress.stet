@@ -124,6 +124,12 @@ pub fn Progress.with_market(self, number: u32, left: Game) -> Progress {
   claim result.night == @night and result.best_score() == @best_score()
   claim if left.budget == @night.spares { @passes_seal_to(result, left) }
 
+  // Everyone starts a market alike, whatever they had played.
+  claim result.number == number
+  claim if result.resumed() returns game {
+    identical(game, Game(deal(@night, number), @night.spares))
+  }
+
   seal = SavedSeal { spares: higher(@best_seal(), left.seal()) }
   Progress { night: @night, number, seal, best: @best_score() }
 }
@@ -138,6 +144,9 @@ pub fn Week.won_without_seal(self) -> List<Progress> {
 // Saved text can be edited by hand, so stalls that the night doesn't have are left out.
 pub fn Progress.resumed(self) -> Game {
   claim @is_for(result)
+  claim if @moves.is_empty() and @drawing is none and @opened_with is none {
+    identical(result, Game(deal(@night, @number), @night.spares))
+  }
 
   // A game that was saved comes back just as it was, so a reload gives back no spare.
   claim every played: Game {
@@ -147,6 +156,7 @@ pub fn Progress.resumed(self) -> Game {
   var game = Game(deal(@night, @number), @night.spares)
   for at, move in @moves {
     invariant @is_for(game) and not game.is_over()
+    invariant at > 0 or identical(game, Game(deal(@night, @number), @night.spares))
     invariant every played: Game {
       if @records(played) { has_replayed(game, played, at) }
     }
