@@ -7,7 +7,7 @@ Nobody remembers how the night market was wired to its one generator. Blow fuses
 3. **Check your drawing** (K). It's free, and says whether the notebook proves it, or what to try next.
 4. **Open the market** with the lineup that brings the most visitors. You win a lantern for the drawing, one for staying lit and one for the busiest lineup. All three with a proved drawing win the electrician's seal. Then the real cords are dug up.
 
-There are six nights, from four stalls and one cord to eight stalls and four cords, and each can deal new markets. The **?** button has the rules and the keys. Progress is saved in the browser.
+There are six nights, from four stalls and one cord to eight stalls and four cords, and each can deal new markets. Every market has a number, and the list of nights copies a link to it for a friend. The **?** button has the rules and the keys. Progress is saved in the browser.
 
 It's written in Stet, whose pages are experimental, and has only been tried in Chromium. It needs Node 22.15 or later.
 
@@ -75,6 +75,8 @@ Decided here, where the brief is silent:
 - The opening settles the seal at once, so that no reload can lose it. That adds about 5 ms to opening or resuming a finished Saturday, and 0.4 s for the slowest notebook that was found.
 - A tab that's still running a version from before seals drops them all when it saves. Those whose markets are still open are won again.
 - On a phone, the booths shrink once a cord is plugged into a cord. The line on what the drawing predicts is below its buttons, and may need scrolling to.
+- A link is followed as the page loads, and then forgotten. If its question is declined or withdrawn, or the page is reloaded first, it has to be followed again.
+- On a phone, a notice lies over the foot of the window until it goes. "Link copied." takes five seconds, and the others wait to be dismissed.
 - A player can edit their own save, to refund spares or claim lanterns or seals. That doesn't matter, and nothing stops it.
 
 ## What's proved
@@ -91,11 +93,12 @@ These hold for every market, wiring and lineup, in any call that returns. The fi
 - **Auntie** (game.stet). Until the opening, she answers exactly those who have two spares. A paid tip is a lineup that the drawing gets wrong, goes in the notebook, and takes exactly two. She only approves a right drawing, and takes nothing for that or if the notebook already contradicts the drawing.
 - **Ranges** (ranges.stet). A rating is in a fuse's range exactly when setting it would make the drawing fit every trial.
 - **Check** (evidence.stet, game.stet). Its answer is settled by the stalls, the count of buried cords, the notebook and the drawing. It says that the drawing doesn't fit exactly when a trial doesn't, and names the earliest. The buried wiring always counts as possible. The other two answers rest on a search, which is only checked and tested, as the next section says.
-- **The seal** (game.stet, progress.stet). An opening wins it exactly when it has three lanterns and Check would say proved, and it bears the spares left. Saving a game or dealing the next market keeps the higher of the night's seal and that game's, and nothing else. A saved number counts exactly when it's from 0 to the night's spares. This stops short of the JSON, the storage and the list of nights.
+- **The seal** (game.stet, progress.stet). An opening wins it exactly when it has three lanterns and Check would say proved, and it bears the spares left. Saving a game or changing its market, by dealing or by a link, keeps the higher of the night's seal and that game's, and nothing else. A saved number counts exactly when it's from 0 to the night's spares. This stops short of the JSON, the storage and the list of nights.
 - **Dealing** (nights.stet). A market has its night's number of stalls and of cords, and its longest chain has the night's depth.
+- **Links** (links.stet, progress.stet). A night and a number are read as a market exactly when one is its night's name and the other is its number in digits, and any market's name and number read back as that market. They count as no link exactly when both are missing. A night that's changed to a market has just the game that's dealt for that night and number, whatever was played before, and keeps its best score. Putting the two into an address, taking them out of one and acting on them are only tested.
 - **Resuming** (progress.stet). Replaying a night's saved moves gives the very game that was saved, if its lineups had only that market's stalls. Saving one night leaves the others alone, and is refused exactly when that night differs from the version that the tab says it last saw. A score that's won is kept, into the next market too, and none is made up. This stops short of the JSON and the browser's storage, and holds within one version of the page.
 - **A damaged save** (salvage.stet). A save that reads as a whole, and has a night, is taken just as it is. Once any other has been split into nights, exactly those that can be read are kept, and damage is recorded exactly when one can't be or the list was broken. Saving a night clears that record. Splitting the text, noticing that the list is broken, finding the names and showing the notice are only tested.
-- **Asking first** (app.stet). The page only opens a market after a yes to "Open the market?", or to resume one that was open. Its command to deal again only runs after a yes to "Leave this market?", or on finding a game that's finished or just as it was dealt. This relies on Stet's experimental model of pages.
+- **Asking first** (app.stet). The page only opens a market after a yes to "Open the market?", or to resume one that was open. Its one command for changing a night's market, which dealing and links share, only runs after a yes to "Leave this market?", or on finding a game that's finished or just as it was dealt. This relies on Stet's experimental model of pages.
 - **Sound** (sound.stet, app.stet). One function sends every note to the speaker, and does so exactly when Sound is on. No claim stops new code from going around the speaker to the browser's audio.
 - **No slips in the rules.** No index, range or sum goes out of bounds in the code of lineup.stet, stalls.stet, fuses.stet, wiring.stet, market.stet, game.stet, evidence.stet or ranges.stet.
 
@@ -107,6 +110,7 @@ These hold for every market, wiring and lineup, in any call that returns. The fi
 - **That a number deals the same market in every version** is tested on 101 markets of each night (known_markets.tests), and by loading a week as the first version saved it (play.tests).
 - **That damage to one night costs no other** is tested with a character lost, changed or added at every place in a save, with a save cut short at every length (salvage.tests), and on the page with ten kinds of damage to each night (damage.tests).
 - **That brief.stet says what the brief means** can't be proved. The blackouts and blown fuses are also tested against a recursive model (model.tests), on up to eight stalls and four cords.
+- **Following and copying a link** are tested on the page (sharing.tests, damage.tests): the address and Back, the notices, that a night that's at the market already is left alone, that other nights and prizes are kept, and what's copied. The tests' refusal to copy is a fake, and a real one was tried by hand in Chromium.
 - **The rest of the page** is only tested: that each control makes the right move, its words and figures, that they give nothing away before a trial, the diagram's layout, dragging, keys, Undo, storage, keeping a best score and a seal from one market to the next, the seals of older saves, that an answer goes when it should and moves only the switches, two tabs, that a yes is about the game that's there now, fitting a phone and a laptop, and that no control is covered. Page tests play and win all six nights.
 - **That nothing else panics** is only tested.
 - **That a flip, a trial that holds and a blackout each start a sound,** and none does with Sound off, is tested with a fake speaker (sound.tests).
@@ -118,4 +122,4 @@ A saved night is a market's number and the moves made in it. So a change to how 
 
 The page uses the starter's look, icons, dialog, menus, tabs, toasts, tooltips, shortcuts, extra/undo and extra/sortable's dragging. The notebook uses extra/data_table's state and sorting under its own markup, since the stock table's columns were too wide for the panel, and its cards on a phone made trials hard to compare.
 
-It leaves out extra/tree_view, because the wiring is drawn as cords that hang from the stalls and not as an outline. It leaves out extra/zoomable because the whole diagram fits a phone's width. The only toast is the notice of a damaged save, since the game's news stays on the switchboard.
+It leaves out extra/tree_view, because the wiring is drawn as cords that hang from the stalls and not as an outline. It leaves out extra/zoomable because the whole diagram fits a phone's width. Toasts are only for a damaged save and for links, since the game's news stays on the switchboard.
