@@ -34,6 +34,11 @@ fn open_monday(number: Int) -> BrowserTab {
   tab
 }
 
+// All that the page shows, apart from the market's own number.
+fn unnumbered(tab: BrowserTab, number: Int) -> Text {
+  tab.screen().replace("Market {number}", "Market")
+}
+
 test "two markets that differ only in what's buried read the same, until a trial tells them apart" {
   set_time_limit(120s)
 
@@ -43,9 +48,9 @@ test "two markets that differ only in what's buried read the same, until a trial
   // These flips go through every lineup.
   for key in "1 2 1 3 1 2 1 4 1 2 1 3 1 2 1".words() {
     for tab in tabs { tab.press(key) }
-    expect tabs[0].screen() == tabs[1].screen()
+    expect unnumbered(tabs[0], 3639) == unnumbered(tabs[1], 15986)
     for tab in tabs { tab.click("Open the market") }
-    expect tabs[0].screen() == tabs[1].screen()
+    expect unnumbered(tabs[0], 3639) == unnumbered(tabs[1], 15986)
     for tab in tabs { tab.click("Not yet") }
   }
 
