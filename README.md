@@ -81,7 +81,9 @@ Decided here, where the brief is silent:
 
 ## What's proved
 
-These hold for every market, wiring and lineup, in any call that returns. The files are in site/src.
+These hold for every market, wiring and lineup, whenever the code gives an answer. The files are in site/src.
+
+The proofs about saving cover one tab's copy of the week. Writing it to the browser's storage, reading it back and showing it are only tested. **Two tabs that save at nearly the same moment can lose a move, a score or a seal,** even in different nights, as when one of them is loading a link (REVIEWS.md).
 
 - **Fuses** (fuses.stet). A fuse blows exactly when the stalls still drawing through it exceed its rating. A stall goes dark exactly when it's on and one of its fuses blew. No fuse is left overloaded, and nothing goes dark if every load is within its rating.
 - **A trial** (market.stet). Its dark stalls and its count of blown fuses are those of the farthest-first rule, which brief.stet states separately. Something goes dark exactly when a fuse blows.
@@ -92,13 +94,13 @@ These hold for every market, wiring and lineup, in any call that returns. The fi
 - **A lineup's visitors** (game.stet). Whether a lineup brings its crowd, blows a fuse or would bring its crowd if it holds is settled by the notebook and the stalls' crowds alone. One that's promised its crowd really stays lit, and one that's said to blow really does. Putting that into words is only tested.
 - **Auntie** (game.stet). Until the opening, she answers exactly those who have two spares. A paid tip is a lineup that the drawing gets wrong, goes in the notebook, and takes exactly two. She only approves a right drawing, and takes nothing for that or if the notebook already contradicts the drawing.
 - **Ranges** (ranges.stet). A rating is in a fuse's range exactly when setting it would make the drawing fit every trial.
-- **Check** (evidence.stet, game.stet). Its answer is settled by the stalls, the count of buried cords, the notebook and the drawing. It says that the drawing doesn't fit exactly when a trial doesn't, and names the earliest. The buried wiring always counts as possible. The other two answers rest on a search, which is only checked and tested, as the next section says.
-- **The seal** (game.stet, progress.stet). An opening wins it exactly when it has three lanterns and Check would say proved, and it bears the spares left. Saving a game or changing its market, by dealing or by a link, keeps the higher of the night's seal and that game's, and nothing else. A saved number counts exactly when it's from 0 to the night's spares. This stops short of the JSON, the storage and the list of nights.
+- **Check** (evidence.stet, game.stet). Its answer depends only on the stalls, the count of buried cords, the notebook and the drawing. It says that the drawing doesn't fit exactly when it gets a trial wrong, and names the earliest. The buried wiring always counts as possible. "Proved" and "Not proved yet" come from a search, which is only checked and tested, as the next section says.
+- **The seal** (game.stet, progress.stet). An opening wins it exactly when it has three lanterns and Check would say "Proved", so it relies on that search too. It bears the spares left. Saving a game, dealing or following a link keeps the higher of the night's seal and that game's, and makes none up. A saved seal counts exactly when it's from 0 to the night's spares.
 - **Dealing** (nights.stet). A market has its night's number of stalls and of cords, and its longest chain has the night's depth.
-- **Links** (links.stet, progress.stet). A night and a number are read as a market exactly when one is its night's name and the other is its number in digits, and any market's name and number read back as that market. They count as no link exactly when both are missing. A night that's changed to a market has just the game that's dealt for that night and number, whatever was played before, and keeps its best score. Putting the two into an address, taking them out of one and acting on them are only tested.
-- **Resuming** (progress.stet). Replaying a night's saved moves gives the very game that was saved, if its lineups had only that market's stalls. Saving one night leaves the others alone, and is refused exactly when that night differs from the version that the tab says it last saw. A score that's won is kept, into the next market too, and none is made up. This stops short of the JSON and the browser's storage, and holds within one version of the page.
-- **A damaged save** (salvage.stet). A save that reads as a whole, and has a night, is taken just as it is. Once any other has been split into nights, exactly those that can be read are kept, and damage is recorded exactly when one can't be or the list was broken. Saving a night clears that record. Splitting the text, noticing that the list is broken, finding the names and showing the notice are only tested.
-- **Asking first** (app.stet). The page only opens a market after a yes to "Open the market?", or to resume one that was open. Its one command for changing a night's market, which dealing and links share, only runs after a yes to "Leave this market?", or on finding a game that's finished or just as it was dealt. This relies on Stet's experimental model of pages.
+- **Links** (links.stet, progress.stet). A link names a market exactly when it has that market's night and its number in digits. One that has either part is never ignored. When a night changes to a market, that market starts afresh and the same for everyone, and the night keeps its best score. Writing and reading the address, going to the link's market and leaving other nights alone on the way are only tested.
+- **Resuming** (progress.stet). A saved game comes back just as it was, if its lineups had only that market's stalls and the page's version is the same. Saving one night leaves the others in that copy of the week alone. It's refused exactly when that night isn't as the tab last saw it. A score that's won is kept, into the next market too, and none is made up.
+- **A damaged save** (salvage.stet). A save that can be read whole, and has a night, is taken as it is, so damage that leaves it readable isn't noticed. From any other save, exactly the nights that can be read are kept. It counts as damaged exactly when a night can't be read or the list of them is broken, and stops counting once a night is saved. Splitting the text into nights, noticing a broken list, naming the lost nights and showing the notice are only tested.
+- **Asking first** (app.stet). The page only opens a market after a yes to "Open the market?", or to resume one that was open. Dealing and links only replace a market after a yes to "Leave this market?", unless its game is finished or just as it was dealt. No claim stops new code from replacing a game some other way. This relies on Stet's experimental model of pages.
 - **Sound** (sound.stet, app.stet). One function sends every note to the speaker, and does so exactly when Sound is on. No claim stops new code from going around the speaker to the browser's audio.
 - **No slips in the rules.** No index, range or sum goes out of bounds in the code of lineup.stet, stalls.stet, fuses.stet, wiring.stet, market.stet, game.stet, evidence.stet or ranges.stet.
 
