@@ -37,3 +37,46 @@ README.md names each of these. They were tried, and could hurt a player.
 - **Links:** bad escapes, signs, blanks, huge numbers, a fragment, a background tab, Back, a link over a damaged save, and its question while another night is played. Copying on a plain http address pasted the right link.
 - **Input:** odd typed ratings, a half-typed one before Check, Auntie, Undo and opening, keys behind dialogs and the menu, double clicks, and Undo during a drag. Full storage gives a warning.
 - **Layout:** 70 random drawings at each of 1366 by 680 and 360 by 800, many with ten-digit market numbers. Nothing that's promised was out of view, and no control was covered.
+
+## 2027-01-08, a second review, of 0a2836e
+
+Three more bugs were found, and none of them loses data. The code hasn't changed since the review above, so its bug stands too. The page was tried on the released site, in Chromium, and touch was emulated.
+
+### Bug 1: on a stalled connection, Check gives no answer
+
+In a fresh browser, load the page and press Power on. Then have the server accept requests and not answer them, as on a poor mobile signal, and press "Check my drawing" for the first time.
+
+- Right answer: "Not proved yet. Try Noodles, Ices, Popcorn and Arcade." README.md says that "an answer comes within five seconds", and that Check runs on the page's own thread if its worker can't be loaded.
+- What it did: it still said "Checking…" after two minutes, with no notice. Once the server answered new requests again, another press did nothing for the 15 s that it was watched. A check after changing the drawing took 20 s, and so did one after a reload.
+- With replies that were only 12 s late, the answer took 12 s. It came at once if the connection was dropped, if the reply was a 404 or a sign-in page, or if Check had answered before the stall.
+
+### Bug 2: on a touch phone, a long market number pushes things out of view
+
+At 360 by 800 **with touch on**, follow `?night=saturday&market=4294967295`, which is the ticket's case 7.
+
+- Right answer: "nothing is pushed out of view", and all that's in view in market 1 stays in view.
+- What it did: the title broke into "Black / out / at the / Night Market", and the page below it moved down 33 px. The hint under "Your drawing" ended at 813 px and lost its last line, where in market 1 it ends at 780. With one cord plugged into another, Undo and "Add a cord" ended at 821 px and were cut in half, where in market 1 they end at 787.
+- The title starts to wrap at seven digits, and breaks in two from eight. The number, the stalls, the drawing and Check all stayed in view.
+- This is with the title in DejaVu Serif, the only one of its named fonts that was at hand. It doesn't happen in the narrower Liberation Serif. No real phone was tried.
+
+### Bug 3: an address that has a user name and password gives a blank page
+
+Serve the site behind HTTP basic authentication, and send a friend `http://user:password@HOST/?night=friday&market=9`.
+
+- Right answer: Friday's market 9, since "anything else in the address is ignored".
+- What it did: the page was empty, with no message, and a reload didn't help. The console had an uncaught `SecurityError`.
+- It's the same with no link on the end, and on a server that asks for no password. The address works with the name and password taken off, and the page's own copied links never have them.
+
+### For the owner to decide
+
+- **In high-contrast mode, the notebook doesn't show which stalls went dark,** except in the current row. On Wednesday's market 1, try Goldfish, Grill, Boba and Karaoke, and then flip a switch. All four look alike in that row, though only Grill stayed lit. Nothing promises this mode.
+- **At 1366 by 680 with touch on,** the toolbar covers the lowest 6 px of the generator under a chain of three cords. README.md says "uncovered", but its rating can still be read.
+- **A link's question goes without a word if another tab flips one switch in that night,** and the link is forgotten. Such a flip also empties Undo. README.md names both.
+- **On a phone, "That link names no market" covers "Open the market"** until it's dismissed. README.md names this too.
+
+### Tried, and nothing found
+
+- **The whole page against a separate model,** after each of about 5,200 random actions with 61 openings, by mouse and keys at 1366 by 680, and by touch and keys at 360 by 800, 320 by 568, 800 by 360 and 820 by 1100. It compared the stalls, spares, sorted notebook, plugs, loads, ranges, visitors, Auntie and lanterns, through Undo, changes of night, deals, links and reloads. It didn't model seals or Check's search.
+- **Keys and fingers:** held keys, a held Enter at each question, modifiers, moving plugs by keyboard alone, two fingers dragging, quick taps, and a tap after a half-typed rating.
+- **The browser:** coming Back to a cached page or waking a frozen tab after another tab's trial, storage that's blocked, cleared, or full and then freed, a large default font, and real audio that's turned off from another tab.
+- **Size:** 15,000 markets of Thursday to Saturday were dealt with no panic. The costliest, Saturday's 3356, took 0.8 s to show, or 3.4 s with the processor slowed four times. A notebook of 109 trials stayed usable.
