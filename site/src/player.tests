@@ -36,6 +36,21 @@ pub fn load_game(tab: BrowserTab, night: Night, game: Game) {
   tab.reload()
 }
 
+// All that the browser keeps for the page.
+pub fn storage_of(tab: BrowserTab) -> Map<Text, Text> {
+  Map.of(tab.stored_keys(:local), key => (key, tab.stored(:local, key) else panic("it's listed")))
+}
+
+// Leaves the browser with just this in its storage.
+pub fn set_storage(tab: BrowserTab, wanted: Map<Text, Text>, is_heard: Bool = true) {
+  found = storage_of(tab)
+  for key in found.keys() + wanted.keys() {
+    if found.get(key) != wanted.get(key) {
+      tab.store(:local, key, wanted.get(key), is_heard: is_heard)
+    }
+  }
+}
+
 // Returns the answer.
 pub fn check_drawing(tab: BrowserTab) -> Text {
   tab.click("Check my drawing")
@@ -73,8 +88,13 @@ pub fn open_with(tab: BrowserTab, wanted: [Str]) {
   tab.click("Open up")
 }
 
+pub fn choose_night(tab: BrowserTab, night: Night) {
+  tab.click(css(".nights"))
+  tab.click(css("[role=menuitemradio][aria-label^='{night.label}']"))
+}
+
 pub fn ask_to_deal(tab: BrowserTab) {
-  tab.click("Monday: choose a night")
+  tab.click(css(".nights"))
   tab.click("Deal a new market")
 }
 
