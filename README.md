@@ -48,6 +48,8 @@ Settled by the owner:
 - Following a link goes to its night and makes its market that night's, with an empty notebook, the starting drawing and all its spares. A night that's at that market already is shown as it stands. A market that was left can be played again this way, and wins lanterns and seals like any other. The address then goes back to the plain one, and adds no step for Back.
 - A link's night is its name in lower case, and its number is in digits, from 0 to 4294967295. If it has only one of them, or either is wrong, a notice says that it names no market, and the page opens as it would have without it. Anything else in the address is ignored.
 - A link gives everyone the same market, and tells nothing of its wiring or of the sender's play. It never changes another night, or lowers a best score or a seal.
+- Whatever the timing, what one tab does to a night never undoes what another did to a different night. If two change the same night at the same instant, one change may give way, but both then show the same game, and no best score or seal is lowered.
+- Every save of an earlier version opens as it did, sound or damaged, with the same notices.
 
 Decided here, where the brief is silent:
 
@@ -64,7 +66,8 @@ Decided here, where the brief is silent:
 - A link to another market asks first in just the same cases, since leaving can't be undone. It asks at the link's night, over the game that would be lost. After a no, the player stays in that game.
 - A link's number may have leading zeros, and if it gives a night or a market twice, the first counts. One that names no market also leaves a plain address. The market after 4294967295 is 0.
 - A night still counts as readable when the JSON around it is broken or cut short, if its own text is as the page wrote it. A field that's missing or misspelled takes its default, if it has one, and isn't counted as damage.
-- Dismissing the notice saves nothing, so it comes back after a reload, or for different damage. Choosing a night isn't a move. A link's new market replaces damaged text as a move does, but leaves the notice up in its tab until the next move or a reload. The text that a move replaces is kept under `night-market.week.unread`.
+- Dismissing the notice saves nothing, so it comes back after a reload, or for different damage. Choosing a night isn't a move. A move in any night sets all damaged text aside, and the latest is kept under `night-market.week.unread`. A link's new market does so too, but leaves the notice up in its tab until the next move or a reload.
+- Each night's game is saved under a key of its own, and so is each prize (saves.stet). So a night whose game can't be read starts afresh with its lanterns and seal. The week that earlier versions saved whole is never written, and supplies each night until that has a game of its own.
 - Tabs share each night. When one changes it, the others follow, forget their Undo and withdraw any question. A tab that has missed a change drops its next move and catches up.
 
 ## Limits
@@ -73,7 +76,8 @@ Decided here, where the brief is silent:
 - On a laptop, the booths' pictures shrink to make room for a deep drawing. At 1366 by 680, a chain of four cords still needs scrolling, and a chain of three that's dug up comes into view once the top of the results is scrolled away.
 - In Chromium on the development machine, Check takes about 0.1 s on Saturday, and up to 1.5 s for the slowest notebook that a search for them found. If its worker can't be loaded, it runs on the page's own thread.
 - The opening settles the seal at once, so that no reload can lose it. That adds about 5 ms to opening or resuming a finished Saturday, and 0.4 s for the slowest notebook that was found.
-- A tab that's still running a version from before seals drops them all when it saves. Those whose markets are still open are won again.
+- If two tabs change the same night before either hears of the other, the later change replaces the earlier, with no notice. That takes a few milliseconds, or as long as one of them is loading or busy. If an opening gives way, its lanterns and seal stay.
+- A tab that's still running a version that saved the week whole doesn't see this version's moves. Its own count only in nights where this version has made none, though its lanterns and seals count in all. One from before seals drops all those that earlier versions saved, when it saves. Those whose markets are still open are won again.
 - On a phone, the booths shrink once a cord is plugged into a cord. The line on what the drawing predicts is below its buttons, and may need scrolling to.
 - A link is followed as the page loads, and then forgotten. If its question is declined or withdrawn, or the page is reloaded first, it has to be followed again.
 - On a phone, a notice lies over the foot of the window until it goes. "Link copied." takes five seconds, and the others wait to be dismissed.
@@ -83,7 +87,7 @@ Decided here, where the brief is silent:
 
 These hold for every market, wiring and lineup, whenever the code gives an answer. The files are in site/src.
 
-The proofs about saving cover one tab's copy of the week. Writing it to the browser's storage, reading it back and showing it are only tested. **Two tabs that save at nearly the same moment can lose a move, a score or a seal,** even in different nights, as when one of them is loading a link (REVIEWS.md).
+The proofs about saving cover one tab's copy of the week. Writing it to the browser's storage, reading it back and showing it are only tested.
 
 - **Fuses** (fuses.stet). A fuse blows exactly when the stalls still drawing through it exceed its rating. A stall goes dark exactly when it's on and one of its fuses blew. No fuse is left overloaded, and nothing goes dark if every load is within its rating.
 - **A trial** (market.stet). Its dark stalls and its count of blown fuses are those of the farthest-first rule, which brief.stet states separately. Something goes dark exactly when a fuse blows.
@@ -98,8 +102,8 @@ The proofs about saving cover one tab's copy of the week. Writing it to the brow
 - **The seal** (game.stet, progress.stet). An opening wins it exactly when it has three lanterns and Check would say "Proved", so it relies on that search too. It bears the spares left. Saving a game, dealing or following a link keeps the higher of the night's seal and that game's, and makes none up. A saved seal counts exactly when it's from 0 to the night's spares.
 - **Dealing** (nights.stet). A market has its night's number of stalls and of cords, and its longest chain has the night's depth.
 - **Links** (links.stet, progress.stet). A link names a market exactly when it has that market's night and its number in digits. One that has either part is never ignored. When a night changes to a market, that market starts afresh and the same for everyone, and the night keeps its best score. Writing and reading the address, going to the link's market and leaving other nights alone on the way are only tested.
-- **Resuming** (progress.stet). A saved game comes back just as it was, if its lineups had only that market's stalls and the page's version is the same. Saving one night leaves the others in that copy of the week alone. It's refused exactly when that night isn't as the tab last saw it. A score that's won is kept, into the next market too, and none is made up.
-- **A damaged save** (salvage.stet). A save that can be read whole, and has a night, is taken as it is, so damage that leaves it readable isn't noticed. From any other save, exactly the nights that can be read are kept. It counts as damaged exactly when a night can't be read or the list of them is broken, and stops counting once a night is saved. Splitting the text into nights, noticing a broken list, naming the lost nights and showing the notice are only tested.
+- **Resuming** (progress.stet). A saved game comes back just as it was, if its lineups had only that market's stalls and the page's version is the same. A score that's won is kept, into the next market too, and none is made up.
+- **A damaged save** (salvage.stet). A save that can be read whole, and has a night, is taken as it is, so damage that leaves it readable isn't noticed. From any other save, exactly the nights that can be read are kept. It counts as damaged exactly when a night can't be read or the list of them is broken. Splitting the text into nights, noticing a broken list, naming the lost nights and showing the notice are only tested.
 - **Asking first** (app.stet). The page only opens a market after a yes to "Open the market?", or to resume one that was open. Dealing and links only replace a market after a yes to "Leave this market?", unless its game is finished or just as it was dealt. No claim stops new code from replacing a game some other way. This relies on Stet's experimental model of pages.
 - **Sound** (sound.stet, app.stet). One function sends every note to the speaker, and does so exactly when Sound is on. No claim stops new code from going around the speaker to the browser's audio.
 - **No slips in the rules.** No index, range or sum goes out of bounds in the code of lineup.stet, stalls.stet, fuses.stet, wiring.stet, market.stet, game.stet, evidence.stet or ranges.stet.
@@ -118,10 +122,10 @@ The proofs about saving cover one tab's copy of the week. Writing it to the brow
 - **That a flip, a trial that holds and a blackout each start a sound,** and none does with Sound off, is tested with a fake speaker (sound.tests).
 - No test hears the real speaker or watches the animations.
 
-A saved night is a market's number and the moves made in it. So a change to how markets are dealt, or to a night's spares, would change games that are under way, and needs a new storage key in play.stet.
+A saved night is a market's number and the moves made in it. So a change to how markets are dealt, or to a night's spares, would change games that are under way, and needs a new storage key in saves.stet.
 
 ## Stet's parts
 
 The page uses the starter's look, icons, dialog, menus, tabs, toasts, tooltips, shortcuts, extra/undo and extra/sortable's dragging. The notebook uses extra/data_table's state and sorting under its own markup, since the stock table's columns were too wide for the panel, and its cards on a phone made trials hard to compare.
 
-It leaves out extra/tree_view, because the wiring is drawn as cords that hang from the stalls and not as an outline. It leaves out extra/zoomable because the whole diagram fits a phone's width. Toasts are only for a damaged save and for links, since the game's news stays on the switchboard.
+It leaves out extra/tree_view, because the wiring is drawn as cords that hang from the stalls and not as an outline. It leaves out extra/zoomable because the whole diagram fits a phone's width. Toasts are only for a damaged or failed save and for links, since the game's news stays on the switchboard.

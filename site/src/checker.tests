@@ -1,7 +1,7 @@
 import test_tabs { BrowserTab, css, wait }
 import ./player {
   ask_to_deal, check_drawing, load_game, open_muted, pick, set_fuse, switched_on, try_out,
-  draw_monday,
+  draw_monday, key_of, storage_of,
 }
 import ./samples { after_trials, saturday_trials }
 
@@ -120,10 +120,10 @@ test "a pending answer doesn't change the lineup behind the question, or after t
 
 test "a tab that's behind drops its check, and catches up" {
   tab = open_muted()
-  newer = `{"nights":[{"night":"monday","switches":{"bits":8}}]}`
-  tab.store(:local, "night-market.week", newer, is_heard: false)
+  tab.store(:local, key_of(:monday), `{"night":"monday","switches":{"bits":8}}`, is_heard: false)
+  newer = storage_of(tab)
   expect check_drawing(tab) == unasked and switched_on(tab) == ["Arcade"]
-  expect tab.stored(:local, "night-market.week") == newer
+  expect storage_of(tab) == newer
 }
 
 test "with no spare left, Check still answers" {

@@ -1,7 +1,8 @@
-// The notice that the save is damaged.
+// The notices that the save is damaged, or couldn't be written.
 import widgets/toasts
 import ./play
 import ./progress { Week }
+import ./saving
 import ./words
 
 fn notice(week: Week) -> Text? {
@@ -24,5 +25,12 @@ pub view DamageNotice() {
 
     text = notice(play.week_as_found) else return
     _ = await toasts.show_with_button(text, "Got it", kind: :warning, duration: 0s)
+  }
+
+  task warn {
+    run while not saving.unsaved.is_empty()
+
+    text = "Your changes couldn't be saved on this device."
+    _ = await toasts.show_with_button(text, "Got it", kind: :error, duration: 0s)
   }
 }

@@ -2,8 +2,10 @@
 import json
 import test_tabs { BrowserTab, css, wait }
 import ./nights { Night }
-import ./player { ask_to_deal, open_muted }
-import ./progress { Week }
+import ./player {
+  ask_to_deal, choose_night, key_of, open_muted, saved_week, set_storage, storage_of,
+}
+import ./progress { Progress, Week }
 import ./samples { played }
 
 with test_tabs
@@ -78,22 +80,67 @@ table Harm     | sound: Str             | spoiled: Str            | leaves_name:
   lost_start   | `{"night":`            | ""                      | false
 }
 
-test "whichever night is damaged, and however, the others are saved again just as they were" {
+test "whichever night is damaged, and however, the others stay just as they were" {
   set_time_limit(120s)
   tab = open_muted()
   victim = Night.all[each(0..Night.all.size)]
   named = "Part of the save couldn't be read. {victim.label} starts afresh."
   (week, entry) = (json.encode(Week { nights: Night.all.map(played) }), json.encode(played(victim)))
+  start = storage_of(tab)
   for harm in Harm.all {
-    tab.store(:local, week_key, week.replace(entry, entry.replace(harm.sound, harm.spoiled)))
+    damaged = week.replace(entry, entry.replace(harm.sound, harm.spoiled))
+    set_storage(tab, start)
+    tab.store(:local, week_key, damaged)
     expect tab.is_visible(if harm.leaves_name { named } else { part_notice })
 
     for _ in 0..2 { tab.click("Ices") }
-    saved = json.decode<Week>(tab.stored(:local, week_key) else panic("every move is saved"))
+    saved = saved_week(tab)
     for night in Night.all {
       expect (saved.progress(night) == played(night)) == (night != victim)
     }
   }
+}
+
+test "damage to a night's own key costs no other night, and is told of until any move" {
+  set_time_limit(120s)
+  tab = open_muted()
+  for night in Night.all { tab.store(:local, key_of(night), json.encode(played(night))) }
+  (start, entry) = (storage_of(tab), json.encode(played(:friday)))
+  others = [entry[..entry.size - 1], "", "[", json.encode(played(:monday))]
+  for damaged in Harm.all.map(harm => entry.replace(harm.sound, harm.spoiled)) + others {
+    set_storage(tab, start)
+    tab.store(:local, key_of(:friday), damaged)
+    expect tab.is_visible(friday_notice)
+
+    for _ in 0..2 { tab.click("Ices") }
+    expect not has_notice(tab) and tab.stored(:local, "{week_key}.unread") == damaged
+    saved = saved_week(tab)
+    expect saved.damage is none and saved.progress(:friday) == Progress { night: :friday }
+    for night in Night.all {
+      expect night == :friday or saved.progress(night) == played(night)
+    }
+  }
+}
+
+test "a night that's played again after damage is told of again, even for the same damage" {
+  tab = open_saved(week_of([won_monday]))
+  choose_night(tab, :friday)
+  for _ in 0..2 {
+    tab.store(:local, key_of(:friday), "[")
+    expect tab.is_visible(friday_notice)
+    choose_night(tab, :monday)
+    tab.click("Ices")
+    choose_night(tab, :friday)
+    tab.click("Ices")
+    expect not has_notice(tab)
+  }
+}
+
+test "damage to the old week doesn't name a night that has been saved since" {
+  tab = open_muted()
+  tab.store(:local, key_of(:friday), json.encode(played(:friday)))
+  tab.store(:local, week_key, week_of([bad_friday]))
+  expect tab.is_visible(part_notice) and saved_week(tab).progress(:friday) == played(:friday)
 }
 
 test "the notice names just the nights that start afresh, each once and in the week's order" {
@@ -116,8 +163,9 @@ test "the notice stays until it's dismissed, and comes back for new damage" {
   tab = open_saved(damaged)
   wait(10m)
   expect tab.is_visible(friday_notice)
+  before = storage_of(tab)
   tab.click(each("Got it", "Dismiss"))
-  expect not has_notice(tab) and tab.stored(:local, week_key) == damaged
+  expect not has_notice(tab) and storage_of(tab) == before
   tab.store(:local, week_key, damaged.replace("x", "y"))
   expect tab.is_visible(friday_notice)
 }
@@ -125,11 +173,8 @@ test "the notice stays until it's dismissed, and comes back for new damage" {
 test "two tabs both tell of damage to the night in play, until either makes a move" {
   (first, second) = (open_muted(), open_muted())
   first.click("Power on")
-  first.store(
-    :local,
-    week_key,
-    `{"nights":[{"night":"monday","moves":0},{"night":"friday","best":2}]}`,
-  )
+  first.store(:local, week_key, `{"nights":[{"night":"friday","best":2}]}`)
+  first.store(:local, key_of(:monday), `{"night":"monday","moves":0}`)
   for tab in [first, second] { expect has_notice(tab) and tab.count(css(".amps")) == 0 }
   second.click("Ices")
   expect not has_notice(first) and not has_notice(second)
@@ -140,10 +185,10 @@ test "two tabs both tell of damage to the night in play, until either makes a mo
 test "a tab that hasn't heard of damage to its night tells of it when its move is dropped" {
   tab = open_muted()
   tab.click("Power on")
-  damaged = each("[", `{"nights":[{"night":"monday","moves":0},{"night":"friday","best":2}]}`)
-  tab.store(:local, week_key, damaged, is_heard: false)
+  damaged = each("[", `{"night":"monday","moves":0}`)
+  tab.store(:local, key_of(:monday), damaged, is_heard: false)
   tab.click("Ices")
-  expect has_notice(tab) and tab.stored(:local, week_key) == damaged
+  expect has_notice(tab) and tab.stored(:local, key_of(:monday)) == damaged
 }
 
 test "damaged text is set aside when a move replaces it" {

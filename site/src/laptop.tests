@@ -2,9 +2,9 @@
 import test_tabs { BrowserTab, css }
 import ./lineup { Lineup }
 import ./nights { Night, deal }
-import ./player { check_drawing, load_game, move_plug, open_with, perform, plug_of }
+import ./player { check_drawing, load, load_game, move_plug, open_with, perform, plug_of }
 import ./progress { Move, Progress }
-import ./reach { expect_inside, expect_uncovered, load, open_still, tangle }
+import ./reach { expect_inside, expect_uncovered, open_still, tangle }
 import ./samples { after_trials, longest_answer }
 
 with test_tabs

@@ -3,9 +3,9 @@ import test_tabs { BrowserTab, css }
 import ./lineup { Lineup }
 import ./model { depth }
 import ./nights { Night, deal }
-import ./player { check_drawing, load_game, set_fuse }
+import ./player { check_drawing, load, load_game, set_fuse }
 import ./progress { Move, Progress }
-import ./reach { expect_inside, expect_uncovered, load, open_still, tangle }
+import ./reach { expect_inside, expect_uncovered, open_still, tangle }
 import ./samples { after_trials, longest_answer }
 import ./wiring { Outlet, Wiring }
 

@@ -6,21 +6,17 @@ import ./lineup { Lineup, Place }
 import ./market { Lanterns }
 import ./nights { Night }
 import ./progress { Progress, Week }
-import ./salvage { read_week }
+import ./saving
 import ./seals { higher }
 import ./sound
 import ./stalls { total_draw }
 import ./wiring { Wiring }
 
-const week_key = "night-market.week"
-
-live saved_week =
-  storage.slot(week_key, Week {}, from_text: text => read_week(text), on.outside_change: catch_up())
-
-live last_night = storage.slot("night-market.night", Night.monday)
+// A move that can't be saved has a notice of its own, and this would only repeat it.
+live last_night = storage.slot("night-market.night", Night.monday, shows_notice: false)
 
 // This night as it was last saved or loaded.
-var progress = @saved_week.value.progress(@last_night.value)
+var progress = saving.week.progress(@last_night.value)
 
 pub var game = @progress.resumed()
 pub var switches = @progress.resumed_switches()
@@ -35,7 +31,7 @@ pub var is_fresh = false
 // could have read of the damage that it replaces.
 var week_before_link: Week? = none
 
-pub live week = @saved_week.value
+pub live week = saving.week
 pub live week_as_found = @week_before_link else @week
 pub live night = @progress.night
 pub live market_number = @progress.number
@@ -58,11 +54,7 @@ pub live seen = if @game.is_over() {
 // A tab that has missed another's save catches up instead, and returns false.
 fn store(latest: Progress) -> Bool {
   @week_before_link = none
-  known = @progress
-  (damage, is_kept) = @saved_week.change(it => (copy it.damage, it.keep(latest, known)))
-
-  // The slot only sets aside text that its reader refuses, and read_week refuses none.
-  if damage is some(found) { _ = Storage.set(:local, "{week_key}.unread", found.text) }
+  is_kept = saving.keep(latest, @progress)
   if is_kept { @progress = latest } else { catch_up() }
   is_kept
 }
@@ -78,7 +70,8 @@ fn resume(saved: Progress) {
 }
 
 // Another tab has saved, perhaps in this same night.
-fn catch_up() {
+pub fn catch_up() {
+  saving.read_again()
   @week_before_link = none
   saved = @week.progress(@night)
   if saved != @progress { resume(saved) }

@@ -1,5 +1,9 @@
 import test_tabs { css, open_tab }
-import ./player { Deed, draw_monday, open_muted, open_with, perform, try_out }
+import ./player {
+  Deed, choose_night, draw_monday, market_shown, open_muted, open_with, perform, set_storage,
+  storage_of, try_out,
+}
+import ./seal { listed }
 
 with test_tabs
 
@@ -47,11 +51,11 @@ test "no move in a tab that's behind saves over what it missed, and each makes i
   // Each deed has a turn at being missed, and a turn at coming next.
   turn = each(0..Deed.all.size)
   perform(ahead, Deed.all.reversed()[turn])
-  newer = ahead.stored(:local, "night-market.week") else panic("every move is saved")
-  behind.store(:local, "night-market.week", newer, is_heard: false)
+  newer = storage_of(ahead)
+  set_storage(behind, newer, is_heard: false)
   perform(behind, Deed.all[turn])
 
-  expect behind.stored(:local, "night-market.week") == newer
+  expect storage_of(behind) == newer
   ahead.reload()
   expect behind.screen() == ahead.screen()
 }
@@ -79,6 +83,34 @@ test "a tab whose saves have begun to fail isn't taken for one that's behind" {
   try_out(tab, ["Noodles"])
   tab.reload()
   expect tab.texts(css(".amps")) == ["3"]
+}
+
+test "a notice says that saves are failing, until any night's move has saved them all" {
+  tab = open_muted()
+  warning = "Your changes couldn't be saved on this device."
+  tab.set_storage_full(true)
+  tab.click("Power on")
+  choose_night(tab, :tuesday)
+  expect tab.is_visible(warning)
+  tab.set_storage_full(false)
+  tab.click("Arcade")
+  expect not tab.is_visible(warning)
+  tab.reload()
+  choose_night(tab, :monday)
+  expect tab.texts(css(".amps")) == ["8"]
+}
+
+test "a move that couldn't be saved gives way to another tab's later one in that night" {
+  (tab, other) = (open_muted(), open_muted(browser: "elsewhere"))
+  tab.set_storage_full(true)
+  tab.click("Power on")
+  choose_night(tab, :tuesday)
+  tab.set_storage_full(false)
+  try_out(other, ["Ices"])
+  set_storage(tab, storage_of(other), is_heard: each(true, false))
+  tab.click("Arcade")
+  choose_night(tab, :monday)
+  expect tab.texts(css(".amps")) == ["6"]
 }
 
 test "the page plays on when what's saved is damaged, or nothing can be saved" {
@@ -126,6 +158,41 @@ test "a week that an earlier version saved carries on where it was left" {
   tab.reload()
   expect tab.texts(css(".stall .draw")) == ["4 A", "6 A", "7 A", "5 A", "3 A", "8 A"]
   expect tab.texts(css(".spares-left")) == ["12 spare fuses"]
+}
+
+// This is how the last version to keep the whole week under one key saved it.
+const last_whole_week = `{"nights":[`
+  + `{"night":"monday","number":2,"moves":[],"switches":{"bits":0},"seal":5,"best":3},`
+  + `{"night":"wednesday","number":12,"moves":[{"lineup":{"bits":63},"is_tip":false}],`
+  + `"drawing":{"main_rating":31,"cords":[],`
+  + `"sockets":["generator","generator","generator","generator","generator","generator"]},`
+  + `"switches":{"bits":63},"seal":null,"best":0}]}`
+
+test "a week that was saved whole opens with nothing lost, and a move in one night keeps the rest" {
+  tab = open_muted()
+  tab.store(:local, "night-market.week", last_whole_week)
+  for _ in 0..2 {
+    tab.reload()
+    expect not tab.screen().contains("couldn't be read")
+    choose_night(tab, :monday)
+    expect market_shown(tab) == "Monday Market 2"
+    expect listed(tab, "Monday") == "3 of 3 lanterns, seal of 5"
+    choose_night(tab, :wednesday)
+    expect market_shown(tab) == "Wednesday Market 12" and tab.texts(css(".amps")) == ["31"]
+    expect tab.texts(css(".spares-left")) == ["9 spare fuses"]
+    choose_night(tab, :tuesday)
+    tab.click("Arcade")
+  }
+}
+
+test "a tab of that version can't undo a move, and its prizes and its other nights still count" {
+  tab = open_muted()
+  tab.click("Power on")
+  tab.store(:local, "night-market.week", last_whole_week)
+  expect market_shown(tab) == "Monday Market 1" and tab.texts(css(".amps")) == ["8"]
+  expect listed(tab, "Monday") == "3 of 3 lanterns, seal of 5"
+  choose_night(tab, :wednesday)
+  expect market_shown(tab) == "Wednesday Market 12"
 }
 
 test "a trial and a tip are each saved at once, so a reload doesn't refund them" {

@@ -8,6 +8,8 @@ import ./game { Game }
 import ./lineup { Lineup }
 import ./nights { Night }
 import ./progress { Progress, Week }
+import ./salvage { read_week }
+import ./saves { Key, Saves }
 
 // With no sound to make, a test can stay in the simulated browser, which is much quicker.
 pub fn open_muted(browser: Str = "tab") -> BrowserTab {
@@ -28,17 +30,30 @@ pub fn switched_on(tab: BrowserTab) -> List<Text> { tab.texts(css(".stall:not(.i
 // The night and the market's number, as in "Monday Market 1".
 pub fn market_shown(tab: BrowserTab) -> Text { tab.texts(css(".tonight"))[0] }
 
+pub fn key_of(night: Night) -> Text { "night-market.week.{night.name}" }
+
+pub fn load(tab: BrowserTab, saved: Progress) {
+  tab.store(:local, key_of(saved.night), json.encode(saved))
+  tab.store(:local, "night-market.night", json.encode(saved.night))
+  tab.reload()
+}
+
 // Puts the page in a game of a night's first market.
 pub fn load_game(tab: BrowserTab, night: Night, game: Game) {
-  saved = Progress { night }.updated(game, Lineup {})
-  tab.store(:local, "night-market.week", json.encode(Week { nights: [saved] }))
-  tab.store(:local, "night-market.night", json.encode(night))
-  tab.reload()
+  load(tab, Progress { night }.updated(game, Lineup {}))
 }
 
 // All that the browser keeps for the page.
 pub fn storage_of(tab: BrowserTab) -> Map<Text, Text> {
   Map.of(tab.stored_keys(:local), key => (key, tab.stored(:local, key) else panic("it's listed")))
+}
+
+// The week that a new tab would find.
+pub fn saved_week(tab: BrowserTab) -> Week {
+  stored = storage_of(tab)
+  keys = Key.every_one().filter(key => stored.has(key.name()))
+  old_week = stored.get("night-market.week").map(text => read_week(text)) else Week {}
+  Saves { old_week, texts: Map.of(keys, key => (key, stored[key.name()])) }.week()
 }
 
 // Leaves the browser with just this in its storage.

@@ -30,7 +30,7 @@ pub data Damage { text: Text, lost: List<Night> }
 pub data Week { nights: List<Progress> = [], damage: Damage? = none }
 
 pub Move is Json
-pub Progress is Json
+pub Progress is Json { is_saved = true }
 pub Week is Json { skip damage }
 
 pub fn Week.progress(self, night: Night) -> Progress {
@@ -38,28 +38,8 @@ pub fn Week.progress(self, night: Night) -> Progress {
 }
 
 // A newcomer finds two stalls switched on, so that their first press lights up the street.
-fn first_visit(night: Night) -> Progress {
+pub fn first_visit(night: Night) -> Progress {
   Progress { night, switches: Lineup.first(if night == :monday { 2 } else { 0 }) }
-}
-
-// `known` is the night as the caller last saw it. If another tab has changed that night since, its
-// work stays, and this returns false.
-pub fn Week.keep(edit self, progress: Progress, known: Progress) -> Bool {
-  claim result == ((old self).progress(progress.night) == known)
-  claim if result {
-    identical(@progress(progress.night), progress) and @damage is none
-  }
-
-  claim if not result { identical(self, old self) }
-  claim every other: Night {
-    other == progress.night or identical(@progress(other), (old self).progress(other))
-  }
-
-  if @progress(progress.night) != known { return false }
-  @nights.retain(saved => saved.night != progress.night)
-  @nights.push(progress)
-  @damage = none
-  true
 }
 
 // Whether the game is in this market, with this night's spares and no stall that isn't there.

@@ -1,11 +1,10 @@
 // Whether each control can be reached, with nothing lying over it.
-import json
 import random
 import test_tabs { BrowserTab, css, open_tab }
 import ./lineup { Lineup }
 import ./nights { deal }
-import ./player { plug_of }
-import ./progress { Move, Progress, Week }
+import ./player { load, plug_of }
+import ./progress { Move, Progress }
 import ./wiring { Outlet, Wiring }
 
 with test_tabs
@@ -15,12 +14,6 @@ pub fn open_still(width: Int, height: Int) -> BrowserTab {
   tab.resize(width, height)
   tab.set_reduced_motion(true)
   tab
-}
-
-pub fn load(tab: BrowserTab, saved: Progress) {
-  tab.store(:local, "night-market.week", json.encode(Week { nights: [saved] }))
-  tab.store(:local, "night-market.night", json.encode(saved.night))
-  tab.reload()
 }
 
 test "on a phone, a cord can be removed when another's plug hangs just above its corner" {

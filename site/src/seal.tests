@@ -1,7 +1,8 @@
 // Winning the electrician's seal on the page, and keeping it.
 import test_tabs { BrowserTab, css, wait }
 import ./player {
-  check_drawing, draw_monday, load_game, move_plug, open_muted, open_with, set_fuse, try_out,
+  check_drawing, draw_monday, key_of, load_game, move_plug, open_muted, open_with, set_fuse,
+  try_out,
 }
 import ./samples { after_trials }
 
@@ -129,8 +130,7 @@ test "a seal outlasts a reload, a worse market and damage to another night, in b
   open_with(tab, [tab.texts(css(".stall .name"))[0]])
   for either in [tab, other] { expect listed(either, "Monday") == seal_of_5 }
 
-  saved = tab.stored(:local, week_key) else panic("every move is saved")
-  tab.store(:local, week_key, saved[..saved.size - 2] + `,{"night":"friday","mo`)
+  tab.store(:local, key_of(:friday), `{"night":"friday","mo`)
   tab.reload()
   tab.press("1")
   expect listed(other, "Monday") == seal_of_5 and listed(other, "Friday") == "0 of 3 lanterns"

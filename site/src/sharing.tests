@@ -3,7 +3,9 @@ import json
 import test_tabs { BrowserTab, css, open_blank_tab, wait }
 import url
 import ./nights { Night }
-import ./player { ask_to_deal, draw_monday, market_shown, open_muted, open_with, try_out }
+import ./player {
+  ask_to_deal, draw_monday, market_shown, open_muted, open_with, saved_week, try_out,
+}
 import ./progress { Progress, Week }
 import ./reach { expect_inside }
 import ./samples { after_trials, played }
@@ -179,10 +181,6 @@ fn busy_week(last_night: Night) -> BrowserTab {
   tab.store(:local, week_key, json.encode(Week { nights: Night.all.map(played) }))
   tab.store(:local, "night-market.night", json.encode(last_night))
   tab
-}
-
-fn saved_week(tab: BrowserTab) -> Week {
-  json.decode<Week>(tab.stored(:local, week_key) else panic("the week was saved"))
 }
 
 test "a link to a game that's under way shows it as it stands, and asks nothing" {
