@@ -59,9 +59,12 @@ def a_win_outlasts_a_loading_link(site, new_tab, gap):
 
     expect_at_12(second, "Saturday")
     time.sleep(0.3)
-    expect(first.texts(".score"), ["A perfect night! 3 of 3 lanterns."])
-    for tab in [first, second]:
-        expect(tab.listed("Monday"), "Monday, 3 of 3 lanterns, seal of 5")
+    for _ in range(2):
+        expect(first.texts(".score"), ["A perfect night! 3 of 3 lanterns."])
+        expect_at_12(second, "Saturday")
+        for tab in [first, second]:
+            expect(tab.listed("Monday"), "Monday, 3 of 3 lanterns, seal of 5")
+            tab.reload()
 
 
 with serve() as site, Chromium() as chromium:

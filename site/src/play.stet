@@ -15,8 +15,12 @@ import ./wiring { Wiring }
 // A move that can't be saved has a notice of its own, and this would only repeat it.
 live last_night = storage.slot("night-market.night", Night.monday, shows_notice: false)
 
+// A reload stays in this tab's night, whichever has been chosen in another.
+live tabs_night =
+  storage.slot("night-market.tab", Night.monday, area: :session, shows_notice: false)
+
 // This night as it was last saved or loaded.
-var progress = saving.week.progress(@last_night.value)
+var progress = saving.week.progress(@tabs_night.found else @last_night.value)
 
 pub var game = @progress.resumed()
 pub var switches = @progress.resumed_switches()
@@ -54,6 +58,7 @@ pub live seen = if @game.is_over() {
 // A tab that has missed another's save catches up instead, and returns false.
 fn store(latest: Progress) -> Bool {
   @week_before_link = none
+  @tabs_night.set(@night)
   is_kept = saving.keep(latest, @progress)
   if is_kept { @progress = latest } else { catch_up() }
   is_kept
@@ -104,6 +109,7 @@ pub fn seal_on(other: Night) -> Size? {
 }
 
 pub fn go_to(chosen: Night) {
+  @tabs_night.set(chosen)
   if chosen == @night { return }
   resume(@week.progress(chosen))
   @last_night.set(chosen)

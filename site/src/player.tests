@@ -34,7 +34,7 @@ pub fn key_of(night: Night) -> Text { "night-market.week.{night.name}" }
 
 pub fn load(tab: BrowserTab, saved: Progress) {
   tab.store(:local, key_of(saved.night), json.encode(saved))
-  tab.store(:local, "night-market.night", json.encode(saved.night))
+  tab.store(:session, "night-market.tab", json.encode(saved.night))
   tab.reload()
 }
 

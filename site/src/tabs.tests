@@ -6,7 +6,7 @@ import json
 import test_tabs { BrowserTab, css, open_blank_tab }
 import ./lineup { Lineup }
 import ./nights { Night }
-import ./player { Deed, choose_night, open_muted, perform, set_storage, storage_of }
+import ./player { Deed, choose_night, market_shown, open_muted, perform, set_storage, storage_of }
 import ./progress { Progress, Week }
 import ./samples { after_trials, played }
 import ./seal { listed }
@@ -100,4 +100,13 @@ test "whatever a tab does to a night as another wins it, both show one game and 
   for tab in [winner, other, later] {
     expect game_shown(tab) == game and listed(tab, "Monday") == "3 of 3 lanterns, seal of 5"
   }
+}
+
+test "a reload stays in the night that its tab played or chose, and a new tab opens in the latest" {
+  (first, second) = (open_muted(), open_muted())
+  if each(true, false) { first.click("Ices") } else { first.visit("/?night=monday&market=1") }
+  second.visit("/?night=wednesday&market=12")
+  for tab in [first, second] { tab.reload() }
+  expect [first, second, open_muted()].map(market_shown)
+    == ["Monday Market 1", "Wednesday Market 12", "Wednesday Market 12"]
 }
