@@ -77,7 +77,10 @@ fn resume(saved: Progress) {
 // Another tab has saved, perhaps in this same night.
 pub fn catch_up() {
   saving.read_again()
-  @week_before_link = none
+  if @week_before_link is some(found) and not @week.is_only_dealt_since(found) {
+    @week_before_link = none
+  }
+
   saved = @week.progress(@night)
   if saved != @progress { resume(saved) }
 }

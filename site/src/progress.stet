@@ -114,6 +114,13 @@ pub fn Progress.with_market(self, number: u32, left: Game) -> Progress {
   Progress { night: @night, number, seal, best: @best_score() }
 }
 
+// Whether there has been no new damage and no play, as when other links have loaded. Only a market
+// that has been played in has a drawing saved.
+pub fn Week.is_only_dealt_since(self, earlier: Week) -> Bool {
+  @damage is none
+    and Night.all.all(it => @progress(it).drawing is none or @progress(it) == earlier.progress(it))
+}
+
 // The nights that may have been won before there were seals. Their switches don't matter.
 pub fn Week.won_without_seal(self) -> List<Progress> {
   Night.all

@@ -110,3 +110,14 @@ test "a reload stays in the night that its tab played or chose, and a new tab op
   expect [first, second, open_muted()].map(market_shown)
     == ["Monday Market 1", "Wednesday Market 12", "Wednesday Market 12"]
 }
+
+test "two links that load together over a damaged save don't take away each other's notice" {
+  start = busy_storage(is_damaged: true)
+  tabs = [open_copy(start, "first"), open_copy(start, "second")]
+  act(tabs[0], :monday, Deed.all.size)
+  act(tabs[1], :tuesday, Deed.all.size)
+  _ = exchange(start, tabs)
+  for tab in tabs {
+    expect tab.is_visible("Part of the save couldn't be read. Saturday starts afresh.")
+  }
+}
