@@ -1,38 +1,73 @@
 #!/usr/bin/env -S python3 -B
-"""A connection that stalls once the page has loaded."""
+"""Nothing on the page waits for the connection, once it has loaded."""
+import json
 import threading
 import time
 
 from chromium import Chromium, Files, eventually, expect, serve
+from samples import PROVED_MONDAY
 
-flowing = threading.Event()
-held = []
+SUGGESTION = "Not proved yet. Try Noodles, Ices, Popcorn and Arcade."
 
 
-class Stalling(Files):
+class Connection(Files):
+    """Spoils the reply to all but the page and its own script, until it's mended."""
+
+    fault, mended, spoiled = None, None, 0
+
     def do_GET(self):
-        if not flowing.is_set():
-            held.append(self.path)
-        flowing.wait(30)
-        super().do_GET()
+        if self.path == "/" or "/main-" in self.path or self.mended.is_set():
+            return super().do_GET()
+        Connection.spoiled += self.path.endswith(".js")
+        if self.fault == "gone":
+            return
+        if self.fault == "stalls halfway":
+            self.wfile.write(b"HTTP/1.0 200 OK\r\nContent-Type: text/javascript\r\n\r\n//")
+        self.mended.wait(30)
+        if self.fault == "stalls":
+            super().do_GET()
 
 
-def check_answers_and_a_late_reply_changes_nothing(site, tab):
-    flowing.set()
-    tab.visit(site).press("button", "Power on")
-    flowing.clear()
+def expect_answer(tab, answer):
     tab.press("button", "Check my drawing")
-    answer = "Not proved yet. Try Noodles, Ices, Popcorn and Arcade."
     eventually(lambda: tab.texts(".answer"), [answer], within=5)
-    assert any("worker" in path for path in held), "the worker's script wasn't held back"
 
+
+def check_answers_and_a_late_reply_changes_nothing(tab):
+    tab.press("button", "Power on")
+    expect_answer(tab, SUGGESTION)
     tab.press("button", "Power on")
     tab.press(".stall", "Arcade")
-    flowing.set()
-    time.sleep(2)
+    Connection.mended.set()
+    time.sleep(1)
     expect(tab.texts(".stall.is-off .name"), ["Arcade"])
     expect(tab.texts(".answer"), ["Does the notebook settle it? Checking is free."])
+    expect_answer(tab, "Doesn't fit. Your drawing is wrong about trial 2.")
 
 
-with serve(Stalling) as site, Chromium() as chromium, chromium.fresh() as new_tab:
-    check_answers_and_a_late_reply_changes_nothing(site, new_tab())
+def check_answers_after_one_that_was_dropped(tab):
+    tab.press("button", "Check my drawing")
+    tab.press("button", "Power on")
+    expect_answer(tab, SUGGESTION)
+
+
+def a_seal_from_before_there_were_any_is_listed(tab):
+    week = json.dumps({"nights": [{**PROVED_MONDAY, "opened_with": {"bits": 6}, "best": 3}]})
+    tab.go_to("Friday")
+    tab.run(f"localStorage.setItem('night-market.week', {week!r})")
+    tab.reload()
+    eventually(lambda: tab.listed("Monday"), "Monday, 3 of 3 lanterns, seal of 5", within=5)
+
+
+with serve(Connection) as site, Chromium() as chromium:
+    for fault in ["stalls", "stalls halfway", "gone"]:
+        for scene in [
+            a_seal_from_before_there_were_any_is_listed,
+            check_answers_and_a_late_reply_changes_nothing,
+            check_answers_after_one_that_was_dropped,
+        ]:
+            Connection.fault, Connection.mended, Connection.spoiled = fault, threading.Event(), 0
+            with chromium.fresh() as new_tab:
+                scene(new_tab().visit(site))
+            assert Connection.spoiled > 0, "no script was asked for, so this tested nothing"
+            Connection.mended.set()

@@ -4,23 +4,12 @@ import json
 import time
 
 from chromium import Chromium, eventually, expect, serve
+from samples import PROVED_MONDAY
 
 NIGHTS = ["Monday", "Tuesday", "Wednesday", "Thursday", "Friday", "Saturday"]
 SATURDAY_12 = (
     "Grill 3 A, Noodles 4 A, Boba 6 A, Popcorn 2 A, Ices 8 A, Arcade 9 A, Goldfish 7 A, Karaoke 5 A"
 )
-
-# Four trials and a drawing that they prove, with Ices and Popcorn switched on.
-PROVED_MONDAY = {
-    "night": "monday",
-    "moves": [{"lineup": {"bits": bits}, "is_tip": False} for bits in [15, 10, 12, 7]],
-    "drawing": {
-        "main_rating": 10,
-        "cords": [["a", {"source": "generator", "rating": 7}]],
-        "sockets": ["a", "generator", "a", "a"],
-    },
-    "switches": {"bits": 6},
-}
 
 
 def link(site, night):
