@@ -37,7 +37,7 @@ Settled by the owner:
 - Once there's a trial, each fuse in the drawing shows the lowest and highest rating at which the drawing would fit every trial, with all else unchanged, or that none would.
 - A wiring is *possible* if it has no more cords than are buried, has ratings from 1 to 99, and gives every trial and tip its dark stalls and its count of blown fuses. A drawing is *proved* when every possible wiring gives the same dark stalls as it does, for every lineup.
 - Check my drawing is free, and works until the opening. It names the earliest trial that the drawing doesn't fit, or else suggests a lineup on which a possible wiring differs from it, and sets the switches to that. Otherwise the drawing is proved. It changes nothing else.
-- An answer comes within five seconds, while the page stays usable. Given or pending, it goes when the drawing, notebook, night or market changes.
+- An answer comes within five seconds, while the page stays usable, whether the connection is slow, stalled or gone. Given or pending, it goes when the drawing, notebook, night or market changes.
 - A drawing that's called proved is always accepted, and a suggested lineup is never in the notebook. Ranges, answers and suggestions depend only on what the player can already see.
 - With the real wiring drawn from the start, trying each suggestion proves it within the spares and 40 trials, on each night's first ten markets.
 - The results say whether the drawing was proved. With three lanterns, that wins the electrician's seal, which bears the number of spares left, even 0.
@@ -75,7 +75,7 @@ Decided here, where the brief is silent:
 
 - Saves are in the browser's local storage, so a browser that's killed can lose its last minute of moves.
 - On a laptop, the booths' pictures shrink to make room for a deep drawing. At 1366 by 680, a chain of four cords still needs scrolling, and a chain of three that's dug up comes into view once the top of the results is scrolled away.
-- In Chromium on the development machine, Check takes about 0.1 s on Saturday, and up to 1.5 s for the slowest notebook that a search for them found. If its worker can't be loaded, it runs on the page's own thread.
+- In Chromium on the development machine, Check takes about 0.1 s on Saturday, and up to 1.5 s for the slowest notebook that a search for them found. If its worker hasn't started within half a second, as on a poor connection, it runs on the page's own thread, and presses wait for it.
 - The opening settles the seal at once, so that no reload can lose it. That adds about 5 ms to opening or resuming a finished Saturday, and 0.4 s for the slowest notebook that was found.
 - If two tabs change the same night before either hears of the other, the later change replaces the earlier, with no notice. That takes a few milliseconds, or as long as one of them is loading or busy. If an opening gives way, its lanterns and seal stay.
 - A tab that's still running a version that saved the week whole doesn't see this version's moves. Its own count only in nights where this version has made none, though its lanterns and seals count in all. One from before seals drops all those that earlier versions saved, when it saves. Those whose markets are still open are won again.

@@ -1,7 +1,9 @@
+import worker
 import widgets/dialog { ConfirmDialog }
 import widgets/toasts { ToastList }
 import widgets/tooltips { Tooltips }
 import ./auntie { Auntie }
+import ./background
 import ./copier { BrowserCopier, Copier }
 import ./damage { DamageNotice }
 import ./editor { Editor }
@@ -31,6 +33,9 @@ claim before play.deal_market(_, _) {
 }
 
 claim never uses Progress.with_market except [play.deal_market]
+
+// A worker needs the connection to start, so only the function that gives up on it may ask for one.
+claim never uses worker.Workers except [background.run]
 
 // Every note goes through the one function that heeds the Sound button.
 claim never uses Speaker except [sound.tone]

@@ -1,5 +1,5 @@
 // The button that checks the drawing against the notebook, and its answer.
-import worker
+import ./background
 import ./evidence { Answer }
 import ./play
 import ./sketch
@@ -12,9 +12,7 @@ pub action check() {
 
   @answer = none
   game = play.game
-
-  // A worker's script may not load, as when the player has gone offline.
-  found = (await worker.run(() => game.check())) else game.check()
+  found = await background.run(() => game.check())
   if found is :misfit(_, lineup) | :in_doubt(lineup) {
     play.set_switches(lineup)
 

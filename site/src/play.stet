@@ -1,6 +1,6 @@
 // The state of the night that's being played.
 import storage
-import worker
+import ./background
 import ./game { Advice, Game }
 import ./lineup { Lineup, Place }
 import ./market { Lanterns }
@@ -98,8 +98,7 @@ task find_late_seals {
   restart on @unsealed
 
   nights = @unsealed
-  in_worker = if nights.is_empty() { none } else { await worker.run(() => seals_in(nights)) }
-  @late_seals = in_worker else seals_in(nights)
+  @late_seals = if nights.is_empty() { Map() } else { await background.run(() => seals_in(nights)) }
 }
 
 fn seals_in(nights: [Progress]) -> Map<Night, Size?> {
