@@ -31,6 +31,7 @@ Settled by the owner:
 - A lineup is only said to bring its visitors if the notebook shows that it held. If the notebook shows that it blew, the page says that it blows a fuse and promises no visitors, though the market can still open with it. Otherwise the page says how many it would bring if it holds.
 - Until the opening, what the page says of a lineup depends only on what the player can already see.
 - At 1366 by 680, with chains of up to three cords, Power on, the stalls and the whole drawing are in view together, readable and uncovered. Once it's dug up, so are the stalls and the whole wiring.
+- With forced colors on, light or dark, every row of the notebook tells apart a stall that was off (blank), one that stayed lit (bright) and one that went dark.
 - With Sound off, the page is silent.
 - A typed rating counts only on Enter or on leaving its field, so a reload before then loses it.
 - A market is fair if a patient player can win it within the night's spares, however many free trials that takes.

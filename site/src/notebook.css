@@ -47,3 +47,18 @@ tr { position: relative }
 .lamp.out { background: #17112b; color: #cfc6ec }
 
 @media (max-width: 980px) { .pages { max-height: 60vh } }
+
+/* Forced colors take away backgrounds, which are all that tell the lamps apart. These are the
+   theme's own two colors, with the brighter behind a stall that stayed lit. */
+@media (forced-colors: active) {
+  .lamp { --bright: Canvas; --dim: CanvasText; forced-color-adjust: none; border: 1px solid Canvas; background: Canvas }
+  .lamp.on { border-color: CanvasText; background: var(--bright); color: var(--dim) }
+  .lamp.out { background: var(--dim); color: var(--bright) }
+  .lamps { border: 0 }
+  .current { outline: 2px solid Highlight; outline-offset: -2px }
+  .tip { border: 1px solid }
+}
+
+@media (forced-colors: active) and (prefers-color-scheme: dark) {
+  .lamp { --bright: CanvasText; --dim: Canvas }
+}
