@@ -3,7 +3,7 @@ import test_tabs { BrowserTab, css }
 import ./lineup { Lineup }
 import ./model { depth }
 import ./nights { Night, deal }
-import ./player { check_drawing, load, load_game, set_fuse }
+import ./player { check_drawing, load, load_game, market_shown, move_plug, set_fuse }
 import ./progress { Move, Progress }
 import ./reach { expect_inside, expect_uncovered, open_still, tangle }
 import ./samples { after_trials, longest_answer }
@@ -77,4 +77,28 @@ test "the count of trials that fit is under the drawing, and follows an edit" {
   expect tab.is_visible("Fits 3 of 3 trials.")
   set_fuse(tab, "Cord A", "9")
   expect tab.is_visible("Fits 2 of 3 trials.")
+}
+
+test "with touch on, a long market number splits no word and pushes nothing out of view" {
+  set_time_limit(120s)
+  tab = open_still(width, height, has_touch: true)
+  places = [1, 20270108, 4294967295].map(number => {
+    tab.visit("/?night=saturday&market={number}")
+    if number > 1 { tab.click("Leave it") }
+    expect market_shown(tab) == "Saturday Market {number}"
+    expect_inside(tab, "#market-number", ".nights")
+    expect tab.bounding_box(css("h1 .neon")).height < 2.0 * tab.bounding_box(css(".faulty")).height
+    top = tab.bounding_box(css(".stall:last-child")).y
+
+    for _ in 0..2 { tab.click("Add a cord") }
+    move_plug(tab, "Cord B", "Cord A")
+    tab.scroll_by(css(".street"), 0, -1000)
+    for box in [tab.bounding_box("Undo"), tab.bounding_box("Add a cord")] {
+      expect box.y + box.height <= F64(height)
+    }
+
+    top
+  })
+
+  expect places.all(top => top == places[0])
 }

@@ -1,6 +1,6 @@
 // Whether each control can be reached, with nothing lying over it.
 import random
-import test_tabs { BrowserTab, css, open_tab }
+import test_tabs { BrowserTab, css, open_blank_tab }
 import ./lineup { Lineup }
 import ./nights { deal }
 import ./player { load, plug_of }
@@ -9,8 +9,10 @@ import ./wiring { Outlet, Wiring }
 
 with test_tabs
 
-pub fn open_still(width: Int, height: Int) -> BrowserTab {
-  tab = open_tab("/")
+pub fn open_still(width: Int, height: Int, has_touch: Bool = false) -> BrowserTab {
+  tab = open_blank_tab()
+  if has_touch { tab.add_touch_screen() }
+  tab.visit("/")
   tab.resize(width, height)
   tab.set_reduced_motion(true)
   tab
