@@ -4,7 +4,7 @@ import ./lineup { Lineup }
 import ./nights { Night, deal }
 import ./player { check_drawing, load, load_game, move_plug, open_with, perform, plug_of }
 import ./progress { Move, Progress }
-import ./reach { expect_inside, expect_uncovered, open_still, tangle }
+import ./reach { expect_inside, expect_uncovered, open_both_ways, tangle }
 import ./samples { after_trials, longest_answer }
 
 with test_tabs
@@ -35,7 +35,7 @@ fn expect_wiring_in_view(tab: BrowserTab, stalls: Int, fuses: Int) {
 
 test "Friday's chain of three cords is in view with the stalls, drawn and dug up" {
   set_time_limit(120s)
-  tab = open_still(width, height)
+  tab = open_both_ways(width, height)
   load(tab, Progress { night: :friday })
   for _ in 0..3 { tab.click("Add a cord") }
   move_plug(tab, "Cord B", "Cord A")
@@ -47,7 +47,7 @@ test "Friday's chain of three cords is in view with the stalls, drawn and dug up
 
 test "Saturday's real wiring is in view with the stalls, drawn and dug up" {
   set_time_limit(120s)
-  tab = open_still(width, height)
+  tab = open_both_ways(width, height)
   load(tab, Progress { night: :saturday, drawing: deal(:saturday, 1).wiring })
   expect_drawing_in_view(tab, 8, 5)
   open_with(tab, ["Ices"])
@@ -68,7 +68,7 @@ test "on any night, a drawing up to three cords deep is all in view, uncovered a
     that_deep[..depth].map(drawing => (Night.saturday, drawing))
   })
 
-  tab = open_still(width, height)
+  tab = open_both_ways(width, height)
   for (night, drawing) in drawings {
     // A trial of every stall makes for long news, and shows the loads.
     lineup = Lineup.first(night.stalls)
@@ -104,7 +104,7 @@ test "on any night, a drawing up to three cords deep is all in view, uncovered a
 }
 
 test "the longest answer fits beside the generator" {
-  tab = open_still(width, height)
+  tab = open_both_ways(width, height)
   load_game(tab, :saturday, longest_answer())
   expect check_drawing(tab).ends_with("Ices, Arcade, Noodles, Karaoke and Goldfish.")
   expect_drawing_in_view(tab, 8, 1)
@@ -116,7 +116,7 @@ test "the seal adds no line to the results, on the night whose buttons are wides
   var game = after_trials(:wednesday, [])
   while game.check() is :in_doubt(lineup) { game.record(lineup) }
   game.open(game.market.busiest())
-  tab = open_still(width, height)
+  tab = open_both_ways(width, height)
   load_game(tab, :wednesday, game)
   expect tab.count(css(".proof .seal")) == 1
   expect tab.bounding_box(css(".results .top")).height

@@ -4,7 +4,7 @@ import ./player {
   ask_to_deal, draw_monday, load, market_shown, open_muted, open_with, set_fuse, try_out,
 }
 import ./progress { Progress }
-import ./reach { expect_inside, open_still }
+import ./reach { expect_inside, open_both_ways }
 
 with test_tabs
 
@@ -80,15 +80,18 @@ fn places(tab: BrowserTab) -> List<BoundingBox> {
 }
 
 test "the longest number can be read whole on a laptop and a phone, and moves nothing else" {
-  set_time_limit(120s)
+  set_time_limit(240s)
   (width, height) = each((1366, 680), (360, 800))
-  tab = open_still(width, height)
-  for night in [Night.wednesday, Night.saturday] {
+  tab = open_both_ways(width, height)
+  for night in Night.all {
     load(tab, Progress { night })
     before = places(tab)
     load(tab, Progress { night, number: 4294967295 })
     expect market_shown(tab) == "{night.label} Market 4294967295" and places(tab) == before
     expect_inside(tab, "#market-number", ".nights")
+    expect tab.bounding_box(css("h1 .neon")).height < 2.0 * tab.bounding_box(css(".faulty")).height
+    expect not tab.bounding_boxes(css("h1 > *"))
+      .any(it => it.overlaps(tab.bounding_box(css(".nights"))))
     expect not tab.overflows_horizontally(css("html, .masthead, h1, .nights, #market-number"))
   }
 }

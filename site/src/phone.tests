@@ -5,7 +5,7 @@ import ./model { depth }
 import ./nights { Night, deal }
 import ./player { check_drawing, load, load_game, market_shown, move_plug, set_fuse }
 import ./progress { Move, Progress }
-import ./reach { expect_inside, expect_uncovered, open_still, tangle }
+import ./reach { expect_inside, expect_uncovered, open_both_ways, open_still, tangle }
 import ./samples { after_trials, longest_answer }
 import ./wiring { Outlet, Wiring }
 
@@ -38,7 +38,7 @@ test "on any night, the stalls, a drawing up to two cords deep, its ranges and C
   drawings =
     (real + [(Night.monday, chain)] + tangles).filter(((_, drawing)) => depth(drawing) <= 2)
 
-  tab = open_still(width, height)
+  tab = open_both_ways(width, height)
   for (night, drawing) in drawings[..10] {
     // A trial of every stall makes for long news, and shows the loads.
     lineup = Lineup.first(night.stalls)
@@ -62,7 +62,7 @@ test "on any night, the stalls, a drawing up to two cords deep, its ranges and C
 }
 
 test "the longest answer is in view, and doesn't move the button" {
-  tab = open_still(width, height)
+  tab = open_both_ways(width, height)
   load_game(tab, :saturday, longest_answer())
   button = tab.bounding_box("Check my drawing")
   expect check_drawing(tab).ends_with("Ices, Arcade, Noodles, Karaoke and Goldfish.")
@@ -71,7 +71,7 @@ test "the longest answer is in view, and doesn't move the button" {
 }
 
 test "the count of trials that fit is under the drawing, and follows an edit" {
-  tab = open_still(width, height)
+  tab = open_both_ways(width, height)
   expect tab.is_visible("No trials yet.")
   load_game(tab, :monday, after_trials(:monday, [15, 10, 7]))
   expect tab.is_visible("Fits 3 of 3 trials.")

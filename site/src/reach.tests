@@ -18,6 +18,12 @@ pub fn open_still(width: Int, height: Int, has_touch: Bool = false) -> BrowserTa
   tab
 }
 
+// The look makes controls and text larger for a finger, so what has to be in view is tried both
+// ways.
+pub fn open_both_ways(width: Int, height: Int) -> BrowserTab {
+  open_still(width, height, has_touch: each(false, true))
+}
+
 test "on a phone, a cord can be removed when another's plug hangs just above its corner" {
   var drawing = Wiring(4, 20)
   for cord in [Outlet.a, Outlet.b] { drawing.add_cord(cord, 10) }

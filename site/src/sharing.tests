@@ -7,7 +7,7 @@ import ./player {
   ask_to_deal, draw_monday, market_shown, open_muted, open_with, saved_week, try_out,
 }
 import ./progress { Progress, Week }
-import ./reach { expect_inside }
+import ./reach { expect_inside, open_both_ways }
 import ./samples { after_trials, played }
 import ./seal { listed }
 import ./seals { SavedSeal }
@@ -325,9 +325,10 @@ test "if the browser won't copy the link, it's shown, and isn't said to be copie
 }
 
 test "the list of nights and the longest link fit a laptop and a phone" with Copier = Refusal {} {
+  set_time_limit(120s)
   (width, height) = each((1366, 680), (360, 800))
-  tab = follow("/?night=wednesday&market=4294967295")
-  tab.resize(width, height)
+  tab = open_both_ways(width, height)
+  tab.visit("/?night=wednesday&market=4294967295")
   for (step, part) in [(css(".nights"), "[role=menu]"), ("Copy a link to this market", "dialog")] {
     tab.click(step)
     wait(1s)
