@@ -44,7 +44,8 @@ Settled by the owner:
 - The results say whether the drawing was proved. With three lanterns, that wins the electrician's seal, which bears the number of spares left, even 0.
 - Each night keeps its highest seal, which survives all that a best score does. None is lost, lowered or made up. A saved seal that isn't from 0 to the night's spares counts as none. A market that was opened before there were seals wins its seal too.
 - At 1366 by 680, the ranges, Check and its answer are in view with the rest. At 360 by 800, with chains of up to two cords, the stalls, the drawing, Check, its answer and how many trials fit are in view together.
-- The market's number is shown with its night, before and after the opening, and can be read whole at both sizes. A night's first market is 1, and dealing goes on to the next number.
+- All that has to be in view at either size is so with a touch screen too.
+- The market's number is shown with its night, before and after the opening, and can be read whole at both sizes. It never pushes anything down or splits a word of the title. A night's first market is 1, and dealing goes on to the next number.
 - "Copy a link to this market" copies the page's own address with `?night=wednesday&market=12` on the end, and nothing else, and says so. If the browser won't copy it, the page shows the link instead.
 - Following a link goes to its night and makes its market that night's, with an empty notebook, the starting drawing and all its spares. A night that's at that market already is shown as it stands. A market that was left can be played again this way, and wins lanterns and seals like any other. The address then goes back to the plain one, and adds no step for Back.
 - A link's night is its name in lower case, and its number is in digits, from 0 to 4294967295. If it has only one of them, or either is wrong, a notice says that it names no market, and the page opens as it would have without it. Anything else in the address is ignored.

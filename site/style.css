@@ -61,7 +61,10 @@ button.primary { background: var(--amber); color: #2b1700; font-weight: 700 }
 .outlet-c { --cord: #a0e562 }
 .outlet-d { --cord: #b9a1ff }
 
-@media (min-width: 1280px) and (max-height: 760px) { .toolbar { padding-block: 4px } }
+@media (min-width: 1280px) and (max-height: 760px) {
+  .toolbar { padding-block: 4px }
+  @media (pointer: coarse) { .toolbar { padding-block: 2px } }
+}
 
 @media (max-width: 640px) {
   .toolbar { position: static; padding-top: 4px; background: none }

@@ -1,5 +1,6 @@
 .results { padding: 12px 24px 10px; background: linear-gradient(var(--night), #15113a); outline: 0 }
 .top { display: flex; flex-wrap: wrap; align-items: center; gap: 8px }
+.top button { font-size: .875rem }
 h2 { flex: 0 1 auto; color: var(--amber); font-family: var(--font-heading); font-size: 1.35rem }
 ul { display: grid; grid-template-columns: repeat(auto-fit, minmax(220px, 1fr)); gap: 10px 20px; margin: 12px 0 0; padding: 0 }
 
