@@ -1,6 +1,8 @@
 #!/usr/bin/env -S python3 -B
 """An address that has a name and a password opens as it does without them."""
-from chromium import Chromium, eventually, expect, serve
+import base64
+
+from chromium import Chromium, Files, eventually, expect, serve
 
 FRIDAY_9 = "Noodles 4 A, Grill 8 A, Goldfish 9 A, Karaoke 7 A, Arcade 3 A, Boba 2 A, Ices 5 A"
 
@@ -20,5 +22,37 @@ def a_link_is_followed(site, tab):
     expect(copied_link(tab), f"{site}/?night=friday&market=9")
 
 
-with serve() as site, Chromium() as chromium, chromium.fresh() as new_tab:
-    a_link_is_followed(site, new_tab())
+class Locked(Files):
+    def do_GET(self):
+        if self.headers["Authorization"] == "Basic " + base64.b64encode(b"user:password").decode():
+            return super().do_GET()
+        self.send_response(401)
+        self.send_header("WWW-Authenticate", "Basic")
+        self.end_headers()
+
+
+def opened(chromium, address, market):
+    """The page's text and address, its copied link, and how many steps there are for Back."""
+    with chromium.fresh() as new_tab:
+        tab = new_tab()
+        tab.start_loading(address)
+        eventually(tab.market, market, within=30)
+        return tab.texts("main"), tab.run("[document.URL, history.length]"), copied_link(tab)
+
+
+ENDINGS = {
+    "/": "Monday Market 1",
+    "/#top": "Monday Market 1",
+    "/?from=a@b": "Monday Market 1",
+    "/?night=friday&market=9#top": "Friday Market 9",
+}
+
+with serve() as site, serve(Locked) as locked, Chromium() as chromium:
+    for either in [site, locked]:
+        with chromium.fresh() as new_tab:
+            a_link_is_followed(either, new_tab())
+
+    for ending, market in ENDINGS.items():
+        plain = opened(chromium, site + ending, market)
+        for name in ["user:password", "user", ":p%40ss"]:
+            expect(opened(chromium, site.replace("//", f"//{name}@") + ending, market), plain)
