@@ -49,6 +49,7 @@ Settled by the owner:
 - "Copy a link to this market" copies the page's own address with `?night=wednesday&market=12` on the end, and nothing else, and says so. If the browser won't copy it, the page shows the link instead.
 - Following a link goes to its night and makes its market that night's, with an empty notebook, the starting drawing and all its spares. A night that's at that market already is shown as it stands. A market that was left can be played again this way, and wins lanterns and seals like any other. The address then goes back to the plain one, and adds no step for Back.
 - A link's night is its name in lower case, and its number is in digits, from 0 to 4294967295. If it has only one of them, or either is wrong, a notice says that it names no market, and the page opens as it would have without it. Anything else in the address is ignored.
+- An address with `user:password@` in it opens just as it does without, and a copied link never has them.
 - A link gives everyone the same market, and tells nothing of its wiring or of the sender's play. It never changes another night, or lowers a best score or a seal.
 - Whatever the timing, what one tab does to a night never undoes what another did to a different night. If two change the same night at the same instant, one change may give way, but both then show the same game, and no best score or seal is lowered.
 - Every save of an earlier version opens as it did, sound or damaged, with the same notices.
