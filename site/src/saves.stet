@@ -6,7 +6,7 @@
 import json
 import ./nights { Night }
 import ./progress { Damage, Progress, Week, first_visit }
-import ./seals { SavedSeal, higher }
+import ./seals { SavedSeal, higher, is_at_least }
 
 pub const week_key = "night-market.week"
 
@@ -37,6 +37,13 @@ pub fn Key.every_one() -> List<Key> {
   keys
 }
 
+spec fn Key.belongs_to(self, night: Night) -> Bool {
+  match self {
+    :game(owner) | :lanterns(owner, _) | :seal(owner, _) => owner == night
+    :told(_) | :unread => false
+  }
+}
+
 // The new text for some keys. One that has none is removed.
 pub type Writes = Map<Key, Text?>
 
@@ -44,8 +51,22 @@ pub type Writes = Map<Key, Text?>
 pub data Saves { old_week: Week, texts: Map<Key, Text> }
 
 pub fn Saves.after(self, writes: Writes) -> Saves {
+  claim identical(result.old_week, @old_week)
+  claim every key: Key {
+    result.texts.get(key) == (writes.get(key) else @texts.get(key))
+  }
+
   var texts = copy @texts
   for key, written in writes {
+    invariant every other: Key {
+      texts.get(other)
+        == if _rest.has(other) {
+          @texts.get(other)
+        } else {
+          writes.get(other) else @texts.get(other)
+        }
+    }
+
     if written is some(text) { texts[key] = text } else { _ = texts.swap_remove(key) }
   }
 
@@ -54,6 +75,13 @@ pub fn Saves.after(self, writes: Writes) -> Saves {
 
 // A night's game is the old week's until it has one of its own, but prizes count wherever they are.
 pub fn Saves.progress(self, night: Night) -> Progress {
+  claim result.night == night
+
+  // Nothing that an earlier version saved is lost, and no prize is added to it.
+  claim if every key: Key { not @texts.has(key) or not key.belongs_to(night) } {
+    are_alike(result, @old_week.progress(night))
+  }
+
   earlier = @old_week.progress(night)
   game = if @texts.has(:game(night)) {
     @own_game(night) else first_visit(night)
@@ -74,6 +102,9 @@ fn Saves.own_game(self, night: Night) -> Progress? {
 }
 
 fn Saves.lanterns(self, night: Night) -> Int {
+  claim result == 0 or (1 <= result <= 3 and @texts.has(:lanterns(night, result)))
+  claim every count in 1..=3 { count <= result or not @texts.has(:lanterns(night, count)) }
+
   for count in reverse 1..=3 {
     if @texts.has(:lanterns(night, count)) { return count }
   }
@@ -82,6 +113,11 @@ fn Saves.lanterns(self, night: Night) -> Int {
 }
 
 fn Saves.seal(self, night: Night) -> Size? {
+  claim if result is some(spares) { spares <= night.spares and @texts.has(:seal(night, spares)) }
+  claim every spares in 0..=night.spares {
+    spares <= (result else -1) or not @texts.has(:seal(night, spares))
+  }
+
   for spares in reverse 0..=night.spares {
     if @texts.has(:seal(night, spares)) { return spares }
   }
@@ -107,9 +143,21 @@ const sources: List<Night?> = [none] + Night.all.map(night => some(night))
 
 // The nights that have anything to carry on with, and all the damage.
 pub fn Saves.week(self) -> Week {
-  nights = Night.all
-    .map(night => @progress(night))
-    .filter(it => it != first_visit(it.night) or @old_week.nights.any(was => was.night == it.night))
+  claim every night: Night { result.progress(night) == @progress(night) }
+  claim (result.damage is none) == every source in sources { @damage(source) is none }
+
+  var nights = List<Progress>()
+  for at, night in Night.all {
+    invariant every it in nights { it == @progress(it.night) }
+    invariant every done in Night.all[..at] {
+      @progress(done) == first_visit(done) or any it in nights { it.night == done }
+    }
+
+    saved = @progress(night)
+    if saved != first_visit(night) or @old_week.nights.any(it => it.night == night) {
+      nights.push(saved)
+    }
+  }
 
   found = sources.filter_map(source => @damage(source))
   if found.is_empty() { return Week { nights } }
@@ -120,6 +168,12 @@ pub fn Saves.week(self) -> Week {
 // What to write to save a night. `known` is the night as the caller last saw it. If another tab has
 // changed that night since, its work stays, and this returns none.
 pub fn Saves.keep(self, latest: Progress, known: Progress) -> Writes? {
+  claim (result is none) == (@progress(latest.night) != known)
+  claim if result is some(writes) { save_just(writes, latest) }
+  claim if result is some(writes) {
+    every source in sources { source == latest.night or @tells_of(source, writes) }
+  }
+
   night = latest.night
   if @progress(night) != known { return none }
 
@@ -129,7 +183,11 @@ pub fn Saves.keep(self, latest: Progress, known: Progress) -> Writes? {
   if latest.best_seal() is some(spares) { writes[:seal(night, spares)] = "won" }
 
   // Another night's damage is left where it is, since a tab may be saving over it right now.
-  for source in sources {
+  for at, source in sources {
+    invariant save_just(writes, latest)
+    invariant every done in sources[..at] { @tells_of(done, writes) }
+    invariant every later in sources[at..] { not writes.has(:told(later)) }
+
     damage = @damage(source) else continue
     writes[:told(source)] = damage.text
     writes[:unread] = damage.text
@@ -137,4 +195,110 @@ pub fn Saves.keep(self, latest: Progress, known: Progress) -> Writes? {
 
   writes[:told(night)] = none
   writes
+}
+
+// They have this night's game and its prizes, touch no other night, and take no prize away.
+spec fn save_just(writes: Writes, latest: Progress) -> Bool {
+  night = latest.night
+  writes.get(:game(night)) == some(some(json.encode(latest)))
+    and (latest.best_score() == 0 or writes.has(:lanterns(night, latest.best_score())))
+    and (latest.best_seal() is not some(spares) or writes.has(:seal(night, spares)))
+    and every key: Key {
+      match key {
+        :game(owner) => owner == night or not writes.has(key)
+        :lanterns(owner, count) => not writes.has(key)
+          or (owner == night and count == latest.best_score() and writes.get(key) != some(none))
+        :seal(owner, spares) => not writes.has(key)
+          or (owner == night and latest.best_seal() == spares and writes.get(key) != some(none))
+        :told(_) | :unread => true
+      }
+    }
+}
+
+spec fn Saves.tells_of(self, source: Night?, writes: Writes) -> Bool {
+  writes.get(:told(source)) == @damage(source).map(damage => some(damage.text))
+}
+
+spec fn reads_back(saved: Progress) -> Bool {
+  json.try_decode<Progress>(json.encode(saved)) == saved
+}
+
+// The same game and the same prizes. A saved score or seal that nobody could win may differ.
+spec fn are_alike(one: Progress, other: Progress) -> Bool {
+  one == Progress { ..other, seal: one.seal, best: one.best }
+    and one.best_score() == other.best_score()
+    and one.best_seal() == other.best_seal()
+}
+
+spec fn has_prizes_of(later: Progress, earlier: Progress) -> Bool {
+  later.best_score() >= earlier.best_score() and is_at_least(later.best_seal(), earlier.best_seal())
+}
+
+// A tab works out its writes from what it has seen, and they land on whatever is there by `now`.
+pub proof fn spares_other_nights(now: Saves, writes: Writes, latest: Progress, other: Night) {
+  require save_just(writes, latest) and now.after(writes) returns _
+  require other != latest.night
+  claim now.after(writes).progress(other) == now.progress(other)
+
+  later = now.after(writes)
+  prove later.texts.get(:game(other)) == now.texts.get(:game(other))
+  prove every count: Int {
+    later.texts.has(:lanterns(other, count)) == now.texts.has(:lanterns(other, count))
+  }
+
+  prove every spares: Int {
+    later.texts.has(:seal(other, spares)) == now.texts.has(:seal(other, spares))
+  }
+
+  prove later.lanterns(other) == now.lanterns(other)
+  prove later.seal(other) == now.seal(other)
+}
+
+// Whether no later game can lower these prizes, since each has its key.
+spec fn Saves.secures(self, won: Progress) -> Bool {
+  @lanterns(won.night) >= won.best_score() and is_at_least(@seal(won.night), won.best_seal())
+}
+
+// A save secures its own prizes and leaves all others secure, and those are the least that's shown.
+pub proof fn lowers_no_prize(now: Saves, writes: Writes, latest: Progress, won: Progress) {
+  require save_just(writes, latest) and now.after(writes) returns _
+  claim now.after(writes).secures(latest)
+  claim if now.secures(won) { now.after(writes).secures(won) }
+  claim if now.secures(won) { has_prizes_of(now.progress(won.night), won) }
+
+  later = now.after(writes)
+  prove latest.best_score() == 0 or later.texts.has(:lanterns(latest.night, latest.best_score()))
+  prove if latest.best_seal() is some(spares) { later.texts.has(:seal(latest.night, spares)) }
+  prove later.lanterns(latest.night) >= latest.best_score()
+  prove is_at_least(later.seal(latest.night), latest.best_seal())
+  prove every count: Int {
+    if now.texts.has(:lanterns(won.night, count)) { later.texts.has(:lanterns(won.night, count)) }
+  }
+
+  prove every spares: Int {
+    if now.texts.has(:seal(won.night, spares)) { later.texts.has(:seal(won.night, spares)) }
+  }
+}
+
+// A night that's saved with all the prizes that it had reads back as it was saved.
+pub proof fn keeps_the_night(seen: Saves, writes: Writes, latest: Progress) {
+  require save_just(writes, latest) and reads_back(latest)
+  require has_prizes_of(latest, seen.progress(latest.night))
+  claim are_alike(seen.after(writes).progress(latest.night), latest)
+
+  (night, later) = (latest.night, seen.after(writes))
+  prove later.texts.get(:game(night)) == json.encode(latest)
+  prove later.own_game(night) == latest
+  prove seen.lanterns(night) <= latest.best_score()
+    and is_at_least(latest.best_seal(), seen.seal(night))
+  prove later.lanterns(night) <= latest.best_score()
+  prove is_at_least(latest.best_seal(), later.seal(night))
+}
+
+// Once a night is saved, there's no more notice of the damage that its tab had seen.
+pub proof fn ends_the_notice(seen: Saves, latest: Progress, known: Progress, source: Night?) {
+  require reads_back(latest)
+  claim if seen.keep(latest, known) is some(writes) { seen.after(writes).damage(source) is none }
+
+  prove sources.has(source)
 }
