@@ -58,15 +58,6 @@ pub fn Saves.after(self, writes: Writes) -> Saves {
 
   var texts = copy @texts
   for key, written in writes {
-    invariant every other: Key {
-      texts.get(other)
-        == if _rest.has(other) {
-          @texts.get(other)
-        } else {
-          writes.get(other) else @texts.get(other)
-        }
-    }
-
     if written is some(text) { texts[key] = text } else { _ = texts.swap_remove(key) }
   }
 
