@@ -9,10 +9,10 @@ Nobody remembers how the night market was wired to its one generator. Blow fuses
 
 There are six nights, from four stalls and one cord to eight stalls and four cords, and each can deal new markets. Every market has a number, and the list of nights copies a link to it for a friend. The **?** button has the rules and the keys. Progress is saved in the browser.
 
-It's written in Stet, whose pages are experimental, and has only been tried in Chromium. It needs Node 22.15 or later.
+It's written in Stet, whose pages are experimental, apart from a few lines in site/index.html that take a name and password off the address. It has only been tried in Chromium, and needs Node 22.15 or later.
 
     stet run --watch    # serves the page
-    stet test           # runs the tests
+    stet test           # runs the tests, and with --scripts those in test/, which need Python
     stet prove          # proves the claims
     stet release        # writes the site to site/dist
 
@@ -68,7 +68,7 @@ Decided here, where the brief is silent:
 - Dealing a new market asks first if the old one is unopened and has a trial or any change to its drawing. Only the night's best score and highest seal are kept. A saved score that isn't from 0 to 3 counts as 0.
 - A link to another market asks first in just the same cases, since leaving can't be undone. It asks at the link's night, over the game that would be lost. After a no, the player stays in that game.
 - A link's number may have leading zeros, and if it gives a night or a market twice, the first counts. One that names no market also leaves a plain address. The market after 4294967295 is 0.
-- A night still counts as readable when the JSON around it is broken or cut short, if its own text is as the page wrote it. A field that's missing or misspelled takes its default, if it has one, and isn't counted as damage.
+- A night in the old week still counts as readable when the JSON around it is broken or cut short, if its own text is as the page wrote it. A field that's missing or misspelled takes its default, if it has one, and isn't counted as damage.
 - Dismissing the notice saves nothing, so it comes back after a reload, or for different damage. Choosing a night isn't a move. A move in any night sets all damaged text aside, and the latest is kept under `night-market.week.unread`. A link's new market does so too, but leaves the notice up in its tab until the next move or a reload.
 - Each night's game is saved under a key of its own, and so is each prize (saves.stet). So a night whose game can't be read starts afresh with its lanterns and seal. The week that earlier versions saved whole is never written, and supplies each night until that has a game of its own.
 - A reload stays in the night that its tab last played or chose. Any other tab opens in the night that was last chosen.
@@ -91,7 +91,7 @@ Decided here, where the brief is silent:
 
 These hold for every market, wiring and lineup, whenever the code gives an answer. The files are in site/src.
 
-The proofs about saving cover one tab's copy of the week. Writing it to the browser's storage, reading it back and showing it are only tested.
+The proofs about saving cover which keys a move writes, and what any set of keys means. Passing them to and from the browser's storage, trying again after a failed save and showing the result are only tested.
 
 - **Fuses** (fuses.stet). A fuse blows exactly when the stalls still drawing through it exceed its rating. A stall goes dark exactly when it's on and one of its fuses blew. No fuse is left overloaded, and nothing goes dark if every load is within its rating.
 - **A trial** (market.stet). Its dark stalls and its count of blown fuses are those of the farthest-first rule, which brief.stet states separately. Something goes dark exactly when a fuse blows.
@@ -107,8 +107,10 @@ The proofs about saving cover one tab's copy of the week. Writing it to the brow
 - **Dealing** (nights.stet). A market has its night's number of stalls and of cords, and its longest chain has the night's depth.
 - **Links** (links.stet, progress.stet). A link names a market exactly when it has that market's night and its number in digits. One that has either part is never ignored. When a night changes to a market, that market starts afresh and the same for everyone, and the night keeps its best score. Writing and reading the address, going to the link's market and leaving other nights alone on the way are only tested.
 - **Resuming** (progress.stet). A saved game comes back just as it was, if its lineups had only that market's stalls and the page's version is the same. A score that's won is kept, into the next market too, and none is made up.
-- **A damaged save** (salvage.stet). A save that can be read whole, and has a night, is taken as it is, so damage that leaves it readable isn't noticed. From any other save, exactly the nights that can be read are kept. It counts as damaged exactly when a night can't be read or the list of them is broken. Splitting the text into nights, noticing a broken list, naming the lost nights and showing the notice are only tested.
+- **Tabs** (saves.stet). Whatever other tabs have written meanwhile, saving one night leaves every other night's game, lanterns and seal as they are. It gives its own lanterns and seal their keys, no save removes such a key, and a night never shows less than its keys have. A save is refused exactly when the tab can see that the night has changed. With no other tab's write between, the night reads back as it was saved, and the notice of damage ends, so long as its JSON reads back, which is only tested. So is that each key has its own name.
+- **An earlier version's save** (saves.stet, salvage.stet). A night that has no keys of its own has just the game and the prizes that were read from the old week. An old week that can be read whole, and has a night, is taken as it is, so damage that leaves it readable isn't noticed. From any other, exactly the nights that can be read are kept. It counts as damaged exactly when a night can't be read or the list of them is broken. Splitting the text into nights, noticing a broken list, naming the lost nights and showing the notice are only tested.
 - **Asking first** (app.stet). The page only opens a market after a yes to "Open the market?", or to resume one that was open. Dealing and links only replace a market after a yes to "Leave this market?", unless its game is finished or just as it was dealt. No claim stops new code from replacing a game some other way. This relies on Stet's experimental model of pages.
+- **Workers** (app.stet). Only `background.run` asks for a worker. That it gives up on one in time is only tested.
 - **Sound** (sound.stet, app.stet). One function sends every note to the speaker, and does so exactly when Sound is on. No claim stops new code from going around the speaker to the browser's audio.
 - **No slips in the rules.** No index, range or sum goes out of bounds in the code of lineup.stet, stalls.stet, fuses.stet, wiring.stet, market.stet, game.stet, evidence.stet or ranges.stet.
 
@@ -118,10 +120,12 @@ The proofs about saving cover one tab's copy of the week. Writing it to the brow
 - **Check's search is checked on every call** (evidence.stet, game.stet). A lineup is only suggested once the game's own rules confirm a possible wiring that differs on it, so it's never in the notebook. A drawing is only called proved once it's confirmed to be accepted. If either failed, Check would panic and give no answer.
 - **That the search misses no possible wiring** is only tested (rivals.tests): against trying every wiring on streets of three to five stalls, and with rivals planted on eight stalls and four cords. So are the order of its suggestions, and that they prove each night's first ten markets within the spares and 40 trials (evidence.tests). Its speed was measured by hand.
 - **That a number deals the same market in every version** is tested on 101 markets of each night (known_markets.tests), and by loading a week as the first version saved it (play.tests).
-- **That damage to one night costs no other** is tested with a character lost, changed or added at every place in a save, with a save cut short at every length (salvage.tests), and on the page with ten kinds of damage to each night (damage.tests).
+- **That damage to one night costs no other** is tested with a character lost, changed or added at every place in an old week, with one cut short at every length (salvage.tests), and on the page with ten kinds of damage to each night of one, and fourteen to a night's own key (damage.tests).
+- **Tabs that act at the same moment** are tested with every kind of move, each on its own copy of the storage (tabs.tests), and with real tabs that load links (test/tabs.py). That both tabs end up showing the same game is only tested.
+- **A bad connection, forced colors and an address with a password** are tested in Chromium, by test/stalled.py, test/contrast.py and test/password.py. The colors and the touch screen are emulated, and no real phone was tried.
 - **That brief.stet says what the brief means** can't be proved. The blackouts and blown fuses are also tested against a recursive model (model.tests), on up to eight stalls and four cords.
 - **Following and copying a link** are tested on the page (sharing.tests, damage.tests): the address and Back, the notices, that a night that's at the market already is left alone, that other nights and prizes are kept, and what's copied. The tests' refusal to copy is a fake, and a real one was tried by hand in Chromium.
-- **The rest of the page** is only tested: that each control makes the right move, its words and figures, that they give nothing away before a trial, the diagram's layout, dragging, keys, Undo, storage, keeping a best score and a seal from one market to the next, the seals of older saves, that an answer goes when it should and moves only the switches, two tabs, that a yes is about the game that's there now, fitting a phone and a laptop, and that no control is covered. Page tests play and win all six nights.
+- **The rest of the page** is only tested: that each control makes the right move, its words and figures, that they give nothing away before a trial, the diagram's layout, dragging, keys, Undo, storage, keeping a best score and a seal from one market to the next, the seals of older saves, that an answer goes when it should and moves only the switches, two tabs, that a yes is about the game that's there now, fitting a phone and a laptop with a mouse or touch, and that no control is covered. Page tests play and win all six nights.
 - **That nothing else panics** is only tested.
 - **That a flip, a trial that holds and a blackout each start a sound,** and none does with Sound off, is tested with a fake speaker (sound.tests).
 - No test hears the real speaker or watches the animations.

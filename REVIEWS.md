@@ -1,5 +1,7 @@
 # Reviews
 
+The four bugs below have been fixed since, and so have the notebook in high-contrast mode and the toolbar on a laptop with touch.
+
 ## 2027-01-08, of 2b780c3
 
 One bug was found. Everything on the page was tried on the released site, in Chromium.

@@ -74,7 +74,7 @@ fn resume(saved: Progress) {
   @sitting += 1
 }
 
-// Another tab has saved, perhaps in this same night.
+// Another tab may have saved, perhaps in this same night.
 pub fn catch_up() {
   saving.read_again()
   if @week_before_link is some(found) and not @week.is_only_dealt_since(found) {

@@ -11,7 +11,7 @@ import ./wiring { Wiring }
 pub data Move { lineup: Lineup, is_tip: Bool }
 
 // `number` says which of the night's markets this is. `seal` is the highest won in any, and `best`
-// the most lanterns. `best` has to be last, since salvage.stet finds a night's end by it.
+// the most lanterns.
 pub data Progress {
   night: Night,
   number: u32 = 1,
@@ -26,7 +26,7 @@ pub data Progress {
 // Saved text that couldn't all be read. `lost` has the nights that it names and that start afresh.
 pub data Damage { text: Text, lost: List<Night> }
 
-// `damage` is found as the week is read, and is never saved.
+// Earlier versions saved the week whole, as this type. `damage` is found as it's read.
 pub data Week { nights: List<Progress> = [], damage: Damage? = none }
 
 pub Move is Json

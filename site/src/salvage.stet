@@ -1,4 +1,5 @@
-// Reading a saved week a night at a time, so that damage to one night costs no other.
+// Reading a week that an earlier version saved whole. It's read a night at a time, so that damage
+// to one night costs no other.
 import json { Json, RawJson }
 import ./nights { Night }
 import ./progress { Damage, Progress, Week }
@@ -6,7 +7,7 @@ import ./progress { Damage, Progress, Week }
 data Entries is Json { nights: List<RawJson> }
 data Named is Json { night: Night }
 
-// The page writes each night's name first, and its best score last.
+// Those versions wrote each night's name first, and its best score last.
 const first_field = `{"night":"`
 const last_field = `"best":`
 
