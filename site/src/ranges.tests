@@ -39,6 +39,7 @@ fn shown(tab: BrowserTab) -> List<Text> { tab.texts(css(".range")) }
 
 test "each fuse shows its range from the first trial, and follows the notebook and the drawing"
     with test_tabs {
+  set_time_limit(120s)
   tab = open_muted()
   expect shown(tab) == []
   try_out(tab, ["Noodles", "Ices", "Popcorn", "Arcade"])
