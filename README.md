@@ -9,7 +9,7 @@ Nobody remembers how the night market was wired to its one generator. Blow fuses
 
 There are six nights, from four stalls and one cord to eight stalls and four cords, and each can deal new markets. Every market has a number, and the list of nights copies a link to it for a friend. The **?** button has the rules and the keys. Progress is saved in the browser.
 
-It's written in Stet, whose pages are experimental, apart from a few lines in site/index.html that take a name and password off the address. It has only been tried in Chromium, and needs Node 22.15 or later.
+It's written in Stet, whose pages are experimental, and has only been tried in Chromium. It needs Node 22.15 or later.
 
     stet run --watch    # serves the page
     stet test           # runs the tests, and with --scripts those in test/, which need Python

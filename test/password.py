@@ -45,6 +45,7 @@ ENDINGS = {
     "/#top": "Monday Market 1",
     "/?from=a@b": "Monday Market 1",
     "/?night=friday&market=9#top": "Friday Market 9",
+    "/?night=friday&market=9&a=\\ %ff\"#\\": "Friday Market 9",
 }
 
 with serve() as site, serve(Locked) as locked, Chromium() as chromium:
