@@ -71,7 +71,7 @@ Decided here, where the brief is silent:
 - A night in the old week still counts as readable when the JSON around it is broken or cut short, if its own text is as the page wrote it. A field that's missing or misspelled takes its default, if it has one, and isn't counted as damage.
 - Dismissing the notice saves nothing, so it comes back after a reload, or for different damage. Choosing a night isn't a move. A move in any night sets all damaged text aside, and the latest is kept under `night-market.week.unread`. A link's new market does so too, but leaves the notice up in its tab until the next move or a reload.
 - Each night's game is saved under a key of its own, and so is each prize (saves.stet). So a night whose game can't be read starts afresh with its lanterns and seal. The week that earlier versions saved whole is never written, and supplies each night until that has a game of its own.
-- A reload stays in the night that its tab last played or chose. Any other tab opens in the night that was last chosen.
+- A reload stays in the night that its tab last played or chose. Any other tab opens in the night that a tab last changed to. Picking the night that's already showing doesn't change where a new tab opens.
 - Tabs share each night. When one changes it, the others follow, forget their Undo and withdraw any question. A tab that has missed a change drops its next move and catches up.
 
 ## Limits

@@ -1,5 +1,5 @@
 import test_tabs { BrowserTab, css, open_tab }
-import ./player { draw_monday, move_plug, pick, plug_of, set_fuse }
+import ./player { draw_monday, move_plug, open_muted, pick, plug_of, set_fuse }
 
 with test_tabs
 
@@ -147,3 +147,22 @@ test "however a plug is moved, a rating that was being typed is saved, as the st
     expect tab.value("Cord A fuse, in amps") == amps
   }
 }
+
+test "the line under the drawing says what to do next, and then what the drawing predicts" {
+  tab = open_muted()
+  expect guidance_in(tab) == "When some stalls go dark together, add a cord for them."
+  tab.click("Add a cord")
+  expect guidance_in(tab) == "Drag a plug onto a cord, or press one and then the other."
+  tab.click(plug_of("Popcorn"))
+  expect guidance_in(tab) == "Now choose the box that it goes into."
+  tab.click("Plug into Cord A")
+  expect guidance_in(tab) == "It predicts that this lineup holds."
+
+  pick(tab, [])
+  expect guidance_in(tab) == "Switch on some stalls to see what it predicts."
+  expect tab.texts(css(".headline")) == ["Pick some stalls to switch on."]
+  expect tab.is_disabled("Open the market")
+  expect tab.texts(css(".opening .lineup")) == ["Switch on your busiest lineup to open."]
+}
+
+fn guidance_in(tab: BrowserTab) -> Text { tab.texts(css(".guidance"))[0] }

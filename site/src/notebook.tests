@@ -22,6 +22,16 @@ test "the trials are listed newest first, and can be sorted by load" {
   expect tab.texts(css(".turn")) == ["2", "3", "1"]
 }
 
+test "a second press on a heading turns the order round, and each heading sorts by its own column" {
+  tab = after_three_trials()
+  for _ in 0..2 { tab.click(css("th button", text: "Amps")) }
+  expect tab.texts(css(".turn")) == ["1", "3", "2"]
+  tab.click(css("th button", text: "Blew"))
+  expect tab.texts(css(".turn")) == ["2", "1", "3"]
+  tab.click(css("th button", text: "Fits"))
+  expect tab.texts(css(".turn")) == ["1", "3", "2"]
+}
+
 test "each trial says whether the drawing fits it" {
   tab = after_three_trials()
   expect tab.texts(css(".fit")) == ["no", "yes", "no"]

@@ -1,5 +1,7 @@
 import test_tabs { BrowserTab, css, open_tab }
-import ./player { draw_monday, open_muted, open_with, pick, set_fuse, try_out }
+import ./player {
+  choose_night, draw_monday, open_muted, open_with, pick, set_fuse, switched_on, try_out,
+}
 import ./lineup { Lineup }
 
 with test_tabs
@@ -115,4 +117,37 @@ test "a blackout that Auntie put in the notebook counts, and one that's only dra
   expect promise(tab) == "This lineup would bring 8 visitors if it holds"
   tab.click("Power on")
   expect promise(tab) == "This lineup brings 8 visitors"
+}
+
+test "the question warns of a blackout that only the drawing predicts, and the lights stay on" {
+  tab = open_muted()
+  set_fuse(tab, "Generator", "7")
+  tab.click("Open the market")
+  expect tab.is_visible(
+    "You'll open with Noodles and Ices. This lineup would bring 10 visitors if it holds. "
+      + "Your drawing says that this lineup blows a fuse! "
+      + "This ends the night, and the real cords are dug up."
+  )
+
+  tab.click("Open up")
+  expect tab.is_visible("The lights stayed on")
+  expect tab.texts(css(".rocker")) == ["lit", "lit", "off", "off"]
+  expect tab.texts(css(".score")) == ["A rough night. 1 of 3 lanterns."]
+}
+
+test "no night follows Saturday, and once it's open the switches show their blackouts at once" {
+  tab = open_muted()
+  choose_night(tab, :saturday)
+  open_with(tab, ["Popcorn", "Boba", "Ices", "Karaoke"])
+  expect tab.texts(css(".score")) == ["A good night. 2 of 3 lanterns."]
+  expect tab.texts(css(".results .top button")) == ["Another Saturday"]
+
+  pick(tab, ["Grill", "Ices", "Arcade", "Karaoke", "Goldfish"])
+  for _ in 0..2 {
+    expect switched_on(tab) == ["Grill", "Ices", "Arcade", "Karaoke", "Goldfish"]
+    expect tab.texts(css(".stall:not(.is-off) .rocker")) == ["lit", "dark", "dark", "dark", "dark"]
+    expect tab.count(css(".amps")) == 0
+    expect tab.texts(css(".score")) == ["A good night. 2 of 3 lanterns."]
+    tab.reload()
+  }
 }

@@ -1,8 +1,8 @@
 // Winning the electrician's seal on the page, and keeping it.
 import test_tabs { BrowserTab, css, wait }
 import ./player {
-  check_drawing, draw_monday, key_of, load_game, move_plug, open_muted, open_with, set_fuse,
-  try_out,
+  check_drawing, draw_monday, key_of, load_game, market_shown, move_plug, open_muted, open_with,
+  set_fuse, try_out,
 }
 import ./samples { after_trials }
 
@@ -70,6 +70,52 @@ test "Auntie's tip counts as a trial, and Check needn't be pressed" {
   draw_monday(tab)
   open_with(tab, ["Ices", "Popcorn"])
   expect outcome(tab) == sealed(4)
+}
+
+// A tip and four blackouts leave one spare.
+fn won_with_one_spare() -> BrowserTab {
+  tab = open_muted()
+  tab.click("Ask Auntie")
+  for lineup in [
+    "Noodles Ices Popcorn Arcade",
+    "Ices Arcade",
+    "Popcorn Arcade",
+    "Noodles Ices Popcorn",
+    "Noodles Ices Arcade",
+    "Ices Popcorn Arcade",
+  ] {
+    try_out(tab, lineup.words().list())
+  }
+
+  draw_monday(tab)
+  open_with(tab, ["Ices", "Popcorn"])
+  tab
+}
+
+test "one spare left wins a seal of 1" {
+  set_time_limit(120s)
+  tab = won_with_one_spare()
+  expect outcome(tab).ends_with(" Proved! You win the electrician's seal, with 1 spare left.")
+  expect listed(tab, "Monday") == "3 of 3 lanterns, seal of 1"
+}
+
+test "a game that's damaged starts afresh with its prizes, and is told of until the next move" {
+  set_time_limit(120s)
+  notice = "Part of the save couldn't be read. Monday starts afresh."
+  tab = won_with_one_spare()
+  tab.store(:local, key_of(:monday), "[")
+  tab.reload()
+  expect tab.is_visible(notice) and market_shown(tab) == "Monday Market 1"
+  expect tab.count(css(".amps")) == 0 and tab.texts(css(".spares-left")) == ["7 spare fuses"]
+  expect listed(tab, "Monday") == "3 of 3 lanterns, seal of 1"
+
+  tab.click("Got it")
+  expect not tab.is_visible(notice)
+  tab.reload()
+  expect tab.is_visible(notice)
+  tab.click("Arcade")
+  tab.reload()
+  expect not tab.is_visible(notice) and listed(tab, "Monday") == "3 of 3 lanterns, seal of 1"
 }
 
 test "Tuesday is proved without finding its second cord's rating, and wins a seal of 0" {

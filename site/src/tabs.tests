@@ -111,6 +111,14 @@ test "a reload stays in the night that its tab played or chose, and a new tab op
     == ["Monday Market 1", "Wednesday Market 12", "Wednesday Market 12"]
 }
 
+test "picking the night that's showing keeps a tab there, and doesn't change where a new one opens" {
+  (first, second) = (open_muted(), open_muted())
+  choose_night(second, :wednesday)
+  choose_night(first, :monday)
+  first.reload()
+  expect [first, open_muted()].map(market_shown) == ["Monday Market 1", "Wednesday Market 1"]
+}
+
 test "two links that load together over a damaged save don't take away each other's notice" {
   start = busy_storage(is_damaged: true)
   tabs = [open_copy(start, "first"), open_copy(start, "second")]
