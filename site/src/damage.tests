@@ -195,7 +195,7 @@ test "damaged text is set aside when a move replaces it" {
   damaged = each("[", week_of([won_monday, bad_friday]), week_of([won_monday, `{"night":"fri`]))
   tab = open_saved(damaged)
   for _ in 0..2 { tab.click("Ices") }
-  expect tab.stored(:local, "{week_key}.unread") == damaged
+  for suffix in ["", ".told", ".unread"] { expect tab.stored(:local, week_key + suffix) == damaged }
 }
 
 test "on a laptop, the notice lies over nothing but the notebook" {
@@ -228,4 +228,44 @@ test "after a link, the notice still says that the whole week starts afresh" {
   expect tab.is_visible(week_notice) and tab.is_visible("Market 7")
   ask_to_deal(tab)
   expect not has_notice(tab)
+}
+
+type AfterLink = same_switches | dropped_move | play_and_deal_elsewhere
+
+test "any move ends the notice that a link left up, even one that leaves no trace" {
+  (tab, other) = (open_muted(), open_muted())
+  tab.click("Power on")
+  tab.store(:local, key_of(:friday), "[")
+  tab.visit("/?night=wednesday&market=12")
+  choose_night(tab, :monday)
+  expect tab.is_visible(friday_notice)
+  match each(AfterLink.all) {
+    :same_switches => tab.click("Trial 1: Noodles and Ices. Everything held at 8 A.")
+    :dropped_move => {
+      tab.store(:local, key_of(:monday), `{"night":"monday","number":2}`, is_heard: false)
+      tab.click("Ices")
+    }
+    :play_and_deal_elsewhere => {
+      other.click("Arcade")
+      ask_to_deal(other)
+      other.click("Leave it")
+    }
+  }
+
+  expect not has_notice(tab)
+}
+
+test "the notice that a link left up stays dismissed, and gives way to new damage" {
+  tab = open_muted()
+  tab.click("Power on")
+  tab.store(:local, key_of(:friday), "[")
+  tab.visit("/?night=monday&market=7")
+  tab.click("Leave it")
+  expect tab.is_visible("Market 7") and tab.is_visible(friday_notice)
+
+  tab.click("Got it")
+  open_muted().visit("/?night=wednesday&market=12")
+  expect not has_notice(tab)
+  tab.store(:local, key_of(:tuesday), "[")
+  expect tab.is_visible("Part of the save couldn't be read. Tuesday starts afresh.")
 }
