@@ -5,7 +5,7 @@ import widgets/tooltips { Tooltips }
 import ./auntie { Auntie }
 import ./background
 import ./copier { BrowserCopier, Copier }
-import ./damage { DamageNotice }
+import ./damage_notice { DamageNotice }
 import ./editor { Editor }
 import ./excavation { Excavation }
 import ./game { Game }

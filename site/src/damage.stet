@@ -1,36 +1,8 @@
-// The notices that the save is damaged, or couldn't be written.
-import widgets/toasts
-import ./play
-import ./progress { Week }
-import ./saving
-import ./words
+// Saved text that can't be read.
+import ./nights { Night }
 
-fn notice(week: Week) -> Text? {
-  lost = (try week.damage).lost
-  names = words.series(lost.map(night => "{night.label}"))
-  if week.nights.is_empty() {
-    save = if lost.is_empty() { "The save" } else { "The save of {names}" }
-    return "{save} couldn't be read, so the week starts afresh."
-  }
+// `lost` has the nights that the text names and that start afresh.
+pub data Damage { text: Text, lost: List<Night> }
 
-  subject = if lost.is_empty() { "Any night in that part" } else { names }
-  verb = if lost.size > 1 { "start" } else { "starts" }
-  "Part of the save couldn't be read. {subject} {verb} afresh."
-}
-
-pub view DamageNotice() {
-  // A toast that has a button goes when its caller stops, so this one can't outlast its damage.
-  task tell {
-    restart on play.week_as_found.damage
-
-    text = notice(play.week_as_found) else return
-    _ = await toasts.show_with_button(text, "Got it", kind: :warning, duration: 0s)
-  }
-
-  task warn {
-    run while not saving.unsaved.is_empty()
-
-    text = "Your changes couldn't be saved on this device."
-    _ = await toasts.show_with_button(text, "Got it", kind: :error, duration: 0s)
-  }
-}
+// All the damage together. `is_total` says that no night has anything to carry on with.
+pub data DamageReport { damage: Damage, is_total: Bool }

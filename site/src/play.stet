@@ -1,11 +1,13 @@
 // The state of the night that's being played.
 import storage
 import ./background
+import ./damage { DamageReport }
 import ./game { Advice, Game }
 import ./lineup { Lineup, Place }
 import ./market { Lanterns }
 import ./nights { Night }
-import ./progress { Progress, Week }
+import ./progress { Progress }
+import ./saves { Week }
 import ./saving
 import ./seals { higher }
 import ./sound
@@ -33,10 +35,16 @@ pub var is_fresh = false
 
 // The week as a link found it, until the next move. A link saves as the page opens, before anyone
 // could have read of the damage that it replaces.
-var week_before_link: Week? = none
+var week_before_link: (Week, DamageReport?)? = none
 
 pub live week = saving.week
-pub live week_as_found = @week_before_link else @week
+
+pub live damage_as_found = if @week_before_link is some((_, report)) {
+  report
+} else {
+  saving.damage_report
+}
+
 pub live night = @progress.night
 pub live market_number = @progress.number
 pub live stalls = @game.market.stalls
@@ -77,7 +85,8 @@ fn resume(saved: Progress) {
 // Another tab may have saved, perhaps in this same night.
 pub fn catch_up() {
   saving.read_again()
-  if @week_before_link is some(found) and not @week.is_only_dealt_since(found) {
+  if @week_before_link is some((found, _))
+      and (saving.damage_report is not none or not @week.is_only_dealt_since(found)) {
     @week_before_link = none
   }
 
@@ -118,7 +127,8 @@ pub fn go_to(chosen: Night) {
 }
 
 pub fn deal_market(number: u32, is_link: Bool) {
-  (found, next) = (@week, @progress.with_market(number, @game))
+  found = (@week, saving.damage_report)
+  next = @progress.with_market(number, @game)
   if not store(next) { return }
   resume(next)
   if is_link { @week_before_link = found }

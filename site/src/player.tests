@@ -7,9 +7,9 @@ import test_tabs { BrowserTab, css, open_tab, role, wait }
 import ./game { Game }
 import ./lineup { Lineup }
 import ./nights { Night }
-import ./progress { Progress, Week }
-import ./salvage { read_week }
-import ./saves { Key, Saves }
+import ./old_week { OldWeek, read_old_week }
+import ./progress { Progress }
+import ./saves { Key, Saves, Week }
 
 // With no sound to make, a test can stay in the simulated browser, which is much quicker.
 pub fn open_muted(browser: Str = "tab") -> BrowserTab {
@@ -48,13 +48,15 @@ pub fn storage_of(tab: BrowserTab) -> Map<Text, Text> {
   Map.of(tab.stored_keys(:local), key => (key, tab.stored(:local, key) else panic("it's listed")))
 }
 
-// The week that a new tab would find.
-pub fn saved_week(tab: BrowserTab) -> Week {
+// What a new tab would find.
+pub fn saves_of(tab: BrowserTab) -> Saves {
   stored = storage_of(tab)
   keys = Key.every_one().filter(key => stored.has(key.name()))
-  old_week = stored.get("night-market.week").map(text => read_week(text)) else Week {}
-  Saves { old_week, texts: Map.of(keys, key => (key, stored[key.name()])) }.week()
+  old_week = stored.get("night-market.week").map(text => read_old_week(text)) else OldWeek {}
+  Saves { old_week, texts: Map.of(keys, key => (key, stored[key.name()])) }
 }
+
+pub fn saved_week(tab: BrowserTab) -> Week { saves_of(tab).week() }
 
 // Leaves the browser with just this in its storage.
 pub fn set_storage(tab: BrowserTab, wanted: Map<Text, Text>, is_heard: Bool = true) {

@@ -23,19 +23,8 @@ pub data Progress {
   best: Int = 0,
 }
 
-// Saved text that couldn't all be read. `lost` has the nights that it names and that start afresh.
-pub data Damage { text: Text, lost: List<Night> }
-
-// Earlier versions saved the week whole, as this type. `damage` is found as it's read.
-pub data Week { nights: List<Progress> = [], damage: Damage? = none }
-
 pub Move is Json
 pub Progress is Json { is_saved = true }
-pub Week is Json { skip damage }
-
-pub fn Week.progress(self, night: Night) -> Progress {
-  @nights.first_where(saved => saved.night == night) else first_visit(night)
-}
 
 // A newcomer finds two stalls switched on, so that their first press lights up the street.
 pub fn first_visit(night: Night) -> Progress {
@@ -57,7 +46,7 @@ spec fn Progress.records(self, game: Game) -> Bool {
     and @opened_with == game.verdict?.lineup
 }
 
-// A score that nobody could win counts for nothing. Refusing to read it would lose the whole week.
+// A score that nobody could win counts for nothing. Refusing to read it would lose the game too.
 pub fn Progress.best_score(self) -> Lanterns { Lanterns.of(@best) else 0 }
 
 pub fn Progress.best_seal(self) -> Size? {
@@ -112,20 +101,6 @@ pub fn Progress.with_market(self, number: u32, left: Game) -> Progress {
 
   seal = SavedSeal { spares: higher(@best_seal(), left.seal()) }
   Progress { night: @night, number, seal, best: @best_score() }
-}
-
-// Whether there has been no new damage and no play, as when other links have loaded. Only a market
-// that has been played in has a drawing saved.
-pub fn Week.is_only_dealt_since(self, earlier: Week) -> Bool {
-  @damage is none
-    and Night.all.all(it => @progress(it).drawing is none or @progress(it) == earlier.progress(it))
-}
-
-// The nights that may have been won before there were seals. Their switches don't matter.
-pub fn Week.won_without_seal(self) -> List<Progress> {
-  Night.all
-    .map(night => Progress { ..@progress(night), switches: Lineup {} })
-    .filter(it => it.opened_with is not none and it.best_score() == 3 and it.best_seal() is none)
 }
 
 // Saved text can be edited by hand, so stalls that the night doesn't have are left out.

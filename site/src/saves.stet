@@ -4,8 +4,11 @@
 // writes late. So a move only writes what's safe to write over anything. Each night's game has a
 // key of its own, and so does each prize, which is never taken back.
 import json
+import ./damage { Damage, DamageReport }
+import ./lineup { Lineup }
 import ./nights { Night }
-import ./progress { Damage, Progress, Week, first_visit }
+import ./old_week { OldWeek }
+import ./progress { Progress, first_visit }
 import ./seals { SavedSeal, higher, is_at_least }
 
 pub const week_key = "night-market.week"
@@ -48,7 +51,7 @@ spec fn Key.belongs_to(self, night: Night) -> Bool {
 pub type Writes = Map<Key, Text?>
 
 // `old_week` is what earlier versions saved, all under `week_key`. It's only ever read.
-pub data Saves { old_week: Week, texts: Map<Key, Text> }
+pub data Saves { old_week: OldWeek, texts: Map<Key, Text> }
 
 pub fn Saves.after(self, writes: Writes) -> Saves {
   claim identical(result.old_week, @old_week)
@@ -132,28 +135,41 @@ fn Saves.damage(self, source: Night?) -> Damage? {
 
 const sources: List<Night?> = [none] + Night.all.map(night => some(night))
 
-// The nights that have anything to carry on with, and all the damage.
-pub fn Saves.week(self) -> Week {
-  claim every night: Night { result.progress(night) == @progress(night) }
-  claim (result.damage is none) == every source in sources { @damage(source) is none }
-
-  var nights = List<Progress>()
-  for at, night in Night.all {
-    invariant every it in nights { it == @progress(it.night) }
-    invariant every done in Night.all[..at] {
-      @progress(done) == first_visit(done) or any it in nights { it.night == done }
-    }
-
-    saved = @progress(night)
-    if saved != first_visit(night) or @old_week.nights.any(it => it.night == night) {
-      nights.push(saved)
-    }
-  }
+pub fn Saves.damage_report(self) -> DamageReport? {
+  claim (result is none) == every source in sources { @damage(source) is none }
 
   found = sources.filter_map(source => @damage(source))
-  if found.is_empty() { return Week { nights } }
+  if found.is_empty() { return none }
   lost = Night.all.filter(night => found.any(damage => damage.lost.has(night)))
-  Week { nights, damage: Damage { text: found.map(damage => damage.text).join("\n"), lost } }
+  DamageReport {
+    damage: Damage { text: found.map(damage => damage.text).join("\n"), lost },
+    is_total: @old_week.nights.is_empty()
+      and Night.all.all(night => @progress(night) == first_visit(night)),
+  }
+}
+
+// All six nights, in order. They're read once, and looked up many times.
+pub type Week { nights: List<Progress> }
+
+pub fn Saves.week(self) -> Week {
+  claim every night: Night { result.progress(night) == @progress(night) }
+
+  Week { nights: Night.all.map(night => @progress(night)) }
+}
+
+pub fn Week.progress(self, night: Night) -> Progress { @nights[Int(night)] }
+
+// Whether there has been no play, as when other links have loaded. Only a market
+// that has been played in has a drawing saved.
+pub fn Week.is_only_dealt_since(self, earlier: Week) -> Bool {
+  Night.all.all(it => @progress(it).drawing is none or @progress(it) == earlier.progress(it))
+}
+
+// The nights that may have been won before there were seals. Their switches don't matter.
+pub fn Week.won_without_seal(self) -> List<Progress> {
+  Night.all
+    .map(night => Progress { ..@progress(night), switches: Lineup {} })
+    .filter(it => it.opened_with is not none and it.best_score() == 3 and it.best_seal() is none)
 }
 
 // What to write to save a night. `known` is the night as the caller last saw it. If another tab has

@@ -7,14 +7,14 @@ test "no two keys have the same name, and none is the old week's" {
 
 test "any night reads back as it was written, under keys that a tab looks for" (saved: Progress) {
   expect json.try_decode<Progress>(json.encode(saved)) == saved
-  empty = Saves { old_week: Week {}, texts: Map() }
+  empty = Saves { old_week: OldWeek {}, texts: Map() }
   writes = empty.keep(saved, first_visit(saved.night)) else panic("nothing else was saved")
   expect writes.keys().all(key => Key.every_one().has(key))
 }
 
 test "each prize that can be won outlasts any later game of its night" {
   night = Night.all[each(0..Night.all.size)]
-  empty = Saves { old_week: Week {}, texts: Map() }
+  empty = Saves { old_week: OldWeek {}, texts: Map() }
   for spares in 0..=night.spares {
     won = Progress { night, seal: SavedSeal { spares }, best: 1 + spares % 3 }
     writes = empty.keep(won, first_visit(night)) else panic("nothing else was saved")

@@ -1,16 +1,16 @@
 // The saved week, as it's read from the browser's storage and written back.
 import storage
+import ./old_week { OldWeek, read_old_week }
 import ./play
-import ./progress { Progress, Week }
-import ./salvage { read_week }
+import ./progress { Progress }
 import ./saves { Key, Saves, Writes, week_key }
 
 const keys = Key.every_one()
 
 live old_week = storage.slot(
   week_key,
-  Week {},
-  from_text: text => read_week(text),
+  OldWeek {},
+  from_text: text => read_old_week(text),
   on.outside_change: play.catch_up(),
 )
 
@@ -23,6 +23,7 @@ pub var unsaved = Writes()
 
 live saves = Saves { old_week: @old_week.value, texts: @texts }.after(@unsaved)
 pub live week = @saves.week()
+pub live damage_report = @saves.damage_report()
 
 fn read_texts() -> Map<Key, Text> {
   var found = Map<Key, Text>()

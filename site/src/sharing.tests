@@ -3,10 +3,11 @@ import json
 import test_tabs { BrowserTab, css, open_blank_tab, wait }
 import url
 import ./nights { Night }
+import ./old_week { OldWeek }
 import ./player {
-  ask_to_deal, draw_monday, market_shown, open_muted, open_with, saved_week, try_out,
+  ask_to_deal, draw_monday, market_shown, open_muted, open_with, saved_week, saves_of, try_out,
 }
-import ./progress { Progress, Week }
+import ./progress { Progress }
 import ./reach { expect_inside, open_both_ways }
 import ./samples { after_trials, played }
 import ./seal { listed }
@@ -178,23 +179,23 @@ test "a market that was left can be played again, and wins lanterns and a seal" 
 // Every night is under way, and has a best score and a seal.
 fn busy_week(last_night: Night) -> BrowserTab {
   tab = open_muted()
-  tab.store(:local, week_key, json.encode(Week { nights: Night.all.map(played) }))
+  tab.store(:local, week_key, json.encode(OldWeek { nights: Night.all.map(played) }))
   tab.store(:local, "night-market.night", json.encode(last_night))
   tab
 }
 
 test "a link to a game that's under way shows it as it stands, and asks nothing" {
   tab = busy_week(each(Night.monday, Night.wednesday))
-  before = saved_week(tab)
+  before = saves_of(tab)
   tab.visit("/?night=wednesday&market=1")
-  expect tab.count(css("dialog")) == 0 and saved_week(tab) == before
+  expect tab.count(css("dialog")) == 0 and saves_of(tab) == before
   tab.reload()
   expect_at(tab, "Wednesday Market 1", 1, 9)
 }
 
 test "a link doesn't throw out a game that's under way without a yes" {
   tab = busy_week(each(Night.monday, Night.wednesday))
-  before = saved_week(tab)
+  before = saves_of(tab)
   tab.visit("/?night=wednesday&market=12")
   expect tab.is_visible(
     "The link is to Wednesday's market 12. This market's notebook and drawing will be thrown away."
@@ -206,7 +207,7 @@ test "a link doesn't throw out a game that's under way without a yes" {
     else => tab.reload()
   }
 
-  expect tab.count(css("dialog")) == 0 and saved_week(tab) == before
+  expect tab.count(css("dialog")) == 0 and saves_of(tab) == before
   expect_at(tab, "Wednesday Market 1", 1, 9)
 }
 
@@ -232,7 +233,7 @@ test "a link keeps the seal of a market that was opened before there were seals"
   }
 
   tab = follow("/?night=friday&market=1")
-  tab.store(:local, week_key, json.encode(Week { nights: [unsealed] }))
+  tab.store(:local, week_key, json.encode(OldWeek { nights: [unsealed] }))
   tab.visit("/?night=monday&market=7")
   expect_at(tab, "Monday Market 7", 0, 7)
   expect listed(tab, "Monday") == "3 of 3 lanterns, seal of 5"
@@ -287,10 +288,10 @@ test "a copied link gives a friend the same market, and none of the sender's pla
   try_all(tab)
   if each(true, false) { open_with(tab, ["Boba"]) }
   tab.visit("/?from=chat#top")
-  before = saved_week(tab)
+  before = saves_of(tab)
   copy_link_in(tab)
   link = on_site(tab.copied() else panic("nothing was copied"))
-  expect link == "/?night=wednesday&market=12" and saved_week(tab) == before
+  expect link == "/?night=wednesday&market=12" and saves_of(tab) == before
   expect tab.is_visible("Link copied.") and tab.count(css("dialog")) == 0
 
   friend = follow(link, browser: "friend")

@@ -6,8 +6,9 @@ import json
 import test_tabs { BrowserTab, css, open_blank_tab }
 import ./lineup { Lineup }
 import ./nights { Night }
+import ./old_week { OldWeek }
 import ./player { Deed, choose_night, market_shown, open_muted, perform, set_storage, storage_of }
-import ./progress { Progress, Week }
+import ./progress { Progress }
 import ./samples { after_trials, played }
 import ./seal { listed }
 
@@ -40,7 +41,7 @@ fn busy_storage(is_damaged: Bool) -> Map<Text, Text> {
   monday =
     Progress { night: :monday }.updated(after_trials(:monday, [15, 10, 12, 7]), Lineup { bits: 6 })
   others = Night.all[1..].map(night => Progress { ..played(night), switches: Lineup.first(2) })
-  week = json.encode(Week { nights: [monday] + others })
+  week = json.encode(OldWeek { nights: [monday] + others })
   tab = open_muted()
   tab.store(:local, "night-market.week", if is_damaged { week[..week.size - 9] } else { week })
   storage_of(tab)

@@ -2,10 +2,11 @@
 import json
 import test_tabs { BrowserTab, css, wait }
 import ./nights { Night }
+import ./old_week { OldWeek }
 import ./player {
-  ask_to_deal, choose_night, key_of, open_muted, saved_week, set_storage, storage_of,
+  ask_to_deal, choose_night, key_of, open_muted, saved_week, saves_of, set_storage, storage_of,
 }
-import ./progress { Progress, Week }
+import ./progress { Progress }
 import ./samples { played }
 
 with test_tabs
@@ -85,7 +86,8 @@ test "whichever night is damaged, and however, the others stay just as they were
   tab = open_muted()
   victim = Night.all[each(0..Night.all.size)]
   named = "Part of the save couldn't be read. {victim.label} starts afresh."
-  (week, entry) = (json.encode(Week { nights: Night.all.map(played) }), json.encode(played(victim)))
+  (week, entry) =
+    (json.encode(OldWeek { nights: Night.all.map(played) }), json.encode(played(victim)))
   start = storage_of(tab)
   for harm in Harm.all {
     damaged = week.replace(entry, entry.replace(harm.sound, harm.spoiled))
@@ -115,7 +117,8 @@ test "damage to a night's own key costs no other night, and is told of until any
     for _ in 0..2 { tab.click("Ices") }
     expect not has_notice(tab) and tab.stored(:local, "{week_key}.unread") == damaged
     saved = saved_week(tab)
-    expect saved.damage is none and saved.progress(:friday) == Progress { night: :friday }
+    expect saves_of(tab).damage_report() is none
+    expect saved.progress(:friday) == Progress { night: :friday }
     for night in Night.all {
       expect night == :friday or saved.progress(night) == played(night)
     }
