@@ -1,10 +1,11 @@
 // What the page does with a save that's damaged.
 import json
 import test_tabs { BrowserTab, css, wait }
+import ./damage { report_damage }
 import ./nights { Night }
 import ./old_week { OldWeek }
 import ./player {
-  ask_to_deal, choose_night, key_of, open_muted, saved_week, saves_of, set_storage, storage_of,
+  ask_to_deal, choose_night, key_of, open_muted, saved_week, snapshot_of, set_storage, storage_of,
 }
 import ./progress { Progress }
 import ./samples { played }
@@ -117,7 +118,7 @@ test "damage to a night's own key costs no other night, and is told of until any
     for _ in 0..2 { tab.click("Ices") }
     expect not has_notice(tab) and tab.stored(:local, "{week_key}.unread") == damaged
     saved = saved_week(tab)
-    expect saves_of(tab).damage_report() is none
+    expect report_damage(snapshot_of(tab)) is none
     expect saved.progress(:friday) == Progress { night: :friday }
     for night in Night.all {
       expect night == :friday or saved.progress(night) == played(night)

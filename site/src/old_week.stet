@@ -5,6 +5,8 @@ import ./damage { Damage }
 import ./nights { Night }
 import ./progress { Progress, first_visit }
 
+pub const old_week_key = "night-market.week"
+
 // `damage` is found as the text is read.
 pub data OldWeek { nights: List<Progress> = [], damage: Damage? = none }
 pub OldWeek is Json { skip damage }

@@ -7,9 +7,9 @@ import ./lineup { Lineup, Place }
 import ./market { Lanterns }
 import ./nights { Night }
 import ./progress { Progress }
-import ./saves { Week }
 import ./saving
 import ./seals { higher }
+import ./snapshot { Week }
 import ./sound
 import ./stalls { total_draw }
 import ./wiring { Wiring }

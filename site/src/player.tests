@@ -9,7 +9,8 @@ import ./lineup { Lineup }
 import ./nights { Night }
 import ./old_week { OldWeek, read_old_week }
 import ./progress { Progress }
-import ./saves { Key, Saves, Week }
+import ./save_keys { Key }
+import ./snapshot { Snapshot, Week }
 
 // With no sound to make, a test can stay in the simulated browser, which is much quicker.
 pub fn open_muted(browser: Str = "tab") -> BrowserTab {
@@ -49,14 +50,14 @@ pub fn storage_of(tab: BrowserTab) -> Map<Text, Text> {
 }
 
 // What a new tab would find.
-pub fn saves_of(tab: BrowserTab) -> Saves {
+pub fn snapshot_of(tab: BrowserTab) -> Snapshot {
   stored = storage_of(tab)
   keys = Key.every_one().filter(key => stored.has(key.name()))
   old_week = stored.get("night-market.week").map(text => read_old_week(text)) else OldWeek {}
-  Saves { old_week, texts: Map.of(keys, key => (key, stored[key.name()])) }
+  Snapshot { old_week, texts: Map.of(keys, key => (key, stored[key.name()])) }
 }
 
-pub fn saved_week(tab: BrowserTab) -> Week { saves_of(tab).week() }
+pub fn saved_week(tab: BrowserTab) -> Week { snapshot_of(tab).week() }
 
 // Leaves the browser with just this in its storage.
 pub fn set_storage(tab: BrowserTab, wanted: Map<Text, Text>, is_heard: Bool = true) {

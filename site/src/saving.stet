@@ -1,29 +1,33 @@
-// The saved week, as it's read from the browser's storage and written back.
+// The one file that passes the nights to and from the browser's storage. save_keys.stet names the
+// keys, snapshot.stet reads what's under them, and writes.stet says what a move writes.
 import storage
-import ./old_week { OldWeek, read_old_week }
+import ./damage { report_damage }
+import ./old_week { OldWeek, old_week_key, read_old_week }
 import ./play
 import ./progress { Progress }
-import ./saves { Key, Saves, Writes, week_key }
+import ./save_keys { Key, Writes, key_prefix }
+import ./snapshot { Snapshot }
+import ./writes { joined, move_writes }
 
 const keys = Key.every_one()
 
 live old_week = storage.slot(
-  week_key,
+  old_week_key,
   OldWeek {},
   from_text: text => read_old_week(text),
   on.outside_change: play.catch_up(),
 )
 
-live other_tabs = storage.watch(week_key, on.outside_change: play.catch_up())
+live other_tabs = storage.watch(key_prefix, on.outside_change: play.catch_up())
 
 var texts = read_texts()
 
 // What the browser wouldn't store. It counts in this tab, and is tried again with each move.
 pub var unsaved = Writes()
 
-live saves = Saves { old_week: @old_week.value, texts: @texts }.after(@unsaved)
-pub live week = @saves.week()
-pub live damage_report = @saves.damage_report()
+live seen = Snapshot { texts: @texts, old_week: @old_week.value }.after(@unsaved)
+pub live week = @seen.week()
+pub live damage_report = report_damage(@seen)
 
 fn read_texts() -> Map<Key, Text> {
   var found = Map<Key, Text>()
@@ -46,12 +50,9 @@ pub fn read_again() {
 // Returns false, and saves nothing, if the night is no longer as `known` has it.
 pub fn keep(latest: Progress, known: Progress) -> Bool {
   read_again()
-  writes = @saves.keep(latest, known) else return false
-  var waiting = copy @unsaved
-  for key, text in writes { waiting[key] = text }
-
+  writes = move_writes(@seen, latest, known) else return false
   var refused = Writes()
-  for key, text in waiting {
+  for key, text in joined(@unsaved, writes) {
     if not Storage.set(:local, key.name(), text) { refused[key] = text }
   }
 

@@ -5,7 +5,7 @@ import url
 import ./nights { Night }
 import ./old_week { OldWeek }
 import ./player {
-  ask_to_deal, draw_monday, market_shown, open_muted, open_with, saved_week, saves_of, try_out,
+  ask_to_deal, draw_monday, market_shown, open_muted, open_with, saved_week, snapshot_of, try_out,
 }
 import ./progress { Progress }
 import ./reach { expect_inside, open_both_ways }
@@ -186,16 +186,16 @@ fn busy_week(last_night: Night) -> BrowserTab {
 
 test "a link to a game that's under way shows it as it stands, and asks nothing" {
   tab = busy_week(each(Night.monday, Night.wednesday))
-  before = saves_of(tab)
+  before = snapshot_of(tab)
   tab.visit("/?night=wednesday&market=1")
-  expect tab.count(css("dialog")) == 0 and saves_of(tab) == before
+  expect tab.count(css("dialog")) == 0 and snapshot_of(tab) == before
   tab.reload()
   expect_at(tab, "Wednesday Market 1", 1, 9)
 }
 
 test "a link doesn't throw out a game that's under way without a yes" {
   tab = busy_week(each(Night.monday, Night.wednesday))
-  before = saves_of(tab)
+  before = snapshot_of(tab)
   tab.visit("/?night=wednesday&market=12")
   expect tab.is_visible(
     "The link is to Wednesday's market 12. This market's notebook and drawing will be thrown away."
@@ -207,7 +207,7 @@ test "a link doesn't throw out a game that's under way without a yes" {
     else => tab.reload()
   }
 
-  expect tab.count(css("dialog")) == 0 and saves_of(tab) == before
+  expect tab.count(css("dialog")) == 0 and snapshot_of(tab) == before
   expect_at(tab, "Wednesday Market 1", 1, 9)
 }
 
@@ -288,10 +288,10 @@ test "a copied link gives a friend the same market, and none of the sender's pla
   try_all(tab)
   if each(true, false) { open_with(tab, ["Boba"]) }
   tab.visit("/?from=chat#top")
-  before = saves_of(tab)
+  before = snapshot_of(tab)
   copy_link_in(tab)
   link = on_site(tab.copied() else panic("nothing was copied"))
-  expect link == "/?night=wednesday&market=12" and saves_of(tab) == before
+  expect link == "/?night=wednesday&market=12" and snapshot_of(tab) == before
   expect tab.is_visible("Link copied.") and tab.count(css("dialog")) == 0
 
   friend = follow(link, browser: "friend")
