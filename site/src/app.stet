@@ -28,7 +28,7 @@ claim before play.open_market() { dialog.confirm(title: "Open the market?") retu
 claim never uses Game.open except [play.open_market, Progress.resumed]
 
 // Nor can leaving a market be undone, so that takes a yes too, unless there's nothing to lose.
-claim before play.deal_market(_, _) {
+claim before play.deal_market(_) {
   dialog.confirm(title: "Leave this market?") returned true or Game.is_under_way returned false
 }
 

@@ -1,9 +1,46 @@
 // The notices that the save is damaged, or couldn't be written.
 import widgets/toasts
 import ./damage { DamageReport }
-import ./play
+import ./nights { Night }
 import ./saving
+import ./snapshot { Week }
 import ./words
+
+// A link saves as the page opens, which silences damage before anyone could have read of it. So its
+// tab holds on to what the link found, until there's a move in any tab or new damage.
+data Held { report: DamageReport, week: Week, attempts: Int }
+
+var held: Held? = none
+
+live shown = if @held is some(held) { some(held.report) } else { saving.damage_report }
+
+// `save` returns whether it saved.
+pub fn keep_up_through(save: fn() -> Bool) {
+  (found, week) = (saving.damage_report, saving.week)
+  if save() and found is some(report) { @held = Held { report, week, attempts: saving.attempts } }
+}
+
+task let_go {
+  run while @held is not none
+  restart on saving.attempts, saving.week, saving.damage_report
+
+  if @held is some(held) and is_outdated(held) { @held = none }
+}
+
+fn is_outdated(hold: Held) -> Bool {
+  saving.attempts != hold.attempts
+    or saving.damage_report is not none
+    or has_been_played(saving.week, since: hold.week)
+}
+
+// Other links may have dealt meanwhile, but only a market that's been played in has a drawing
+// saved.
+fn has_been_played(week: Week, since: Week) -> Bool {
+  Night.all.any(night => {
+    saved = week.progress(night)
+    saved.drawing is not none and saved != since.progress(night)
+  })
+}
 
 fn notice(report: DamageReport) -> Text {
   lost = report.damage.lost
@@ -21,9 +58,9 @@ fn notice(report: DamageReport) -> Text {
 pub view DamageNotice() {
   // A toast that has a button goes when its caller stops, so this one can't outlast its damage.
   task tell {
-    restart on play.damage_as_found?.damage
+    restart on @shown?.damage
 
-    text = notice(play.damage_as_found else return)
+    text = notice(@shown else return)
     _ = await toasts.show_with_button(text, "Got it", kind: :warning, duration: 0s)
   }
 

@@ -1,7 +1,6 @@
 // The state of the night that's being played.
 import storage
 import ./background
-import ./damage { DamageReport }
 import ./game { Advice, Game }
 import ./lineup { Lineup, Place }
 import ./market { Lanterns }
@@ -9,7 +8,6 @@ import ./nights { Night }
 import ./progress { Progress }
 import ./saving
 import ./seals { higher }
-import ./snapshot { Week }
 import ./sound
 import ./stalls { total_draw }
 import ./wiring { Wiring }
@@ -33,17 +31,7 @@ pub var sitting = 0
 // Whether the power has only just come on, as opposed to being looked up in the notebook.
 pub var is_fresh = false
 
-// The week as a link found it, until the next move. A link saves as the page opens, before anyone
-// could have read of the damage that it replaces.
-var week_before_link: (Week, DamageReport?)? = none
-
 pub live week = saving.week
-
-pub live damage_as_found = if @week_before_link is some((_, report)) {
-  report
-} else {
-  saving.damage_report
-}
 
 pub live night = @progress.night
 pub live market_number = @progress.number
@@ -65,7 +53,6 @@ pub live seen = if @game.is_over() {
 
 // A tab that has missed another's save catches up instead, and returns false.
 fn store(latest: Progress) -> Bool {
-  @week_before_link = none
   @tabs_night.set(@night)
   is_kept = saving.keep(latest, @progress)
   if is_kept { @progress = latest } else { catch_up() }
@@ -85,11 +72,6 @@ fn resume(saved: Progress) {
 // Another tab may have saved, perhaps in this same night.
 pub fn catch_up() {
   saving.read_again()
-  if @week_before_link is some((found, _))
-      and (saving.damage_report is not none or not @week.is_only_dealt_since(found)) {
-    @week_before_link = none
-  }
-
   saved = @week.progress(@night)
   if saved != @progress { resume(saved) }
 }
@@ -126,12 +108,12 @@ pub fn go_to(chosen: Night) {
   @last_night.set(chosen)
 }
 
-pub fn deal_market(number: u32, is_link: Bool) {
-  found = (@week, saving.damage_report)
+// Returns false if the tab was behind, and has caught up instead.
+pub fn deal_market(number: u32) -> Bool {
   next = @progress.with_market(number, @game)
-  if not store(next) { return }
+  if not store(next) { return false }
   resume(next)
-  if is_link { @week_before_link = found }
+  true
 }
 
 pub fn set_switches(lineup: Lineup) {

@@ -25,6 +25,9 @@ var texts = read_texts()
 // What the browser wouldn't store. It counts in this tab, and is tried again with each move.
 pub var unsaved = Writes()
 
+// How many moves this tab has tried to save, whether or not they were kept.
+pub var attempts = 0
+
 live seen = Snapshot { texts: @texts, old_week: @old_week.value }.after(@unsaved)
 pub live week = @seen.week()
 pub live damage_report = report_damage(@seen)
@@ -49,6 +52,7 @@ pub fn read_again() {
 
 // Returns false, and saves nothing, if the night is no longer as `known` has it.
 pub fn keep(latest: Progress, known: Progress) -> Bool {
+  @attempts += 1
   read_again()
   writes = move_writes(@seen, latest, known) else return false
   var refused = Writes()

@@ -39,7 +39,7 @@ task follow_link {
 
   // A change of night withdraws any question, so this one has to come after it.
   await next_draw()
-  leaving.ask_and_deal(link.number, is_link: true)
+  leaving.deal_linked(link.number)
 }
 
 // The link that the browser wouldn't copy.

@@ -96,12 +96,6 @@ pub fn Snapshot.week(self) -> Week {
 
 pub fn Week.progress(self, night: Night) -> Progress { @nights[Int(night)] }
 
-// Whether there has been no play, as when other links have loaded. Only a market
-// that has been played in has a drawing saved.
-pub fn Week.is_only_dealt_since(self, earlier: Week) -> Bool {
-  Night.all.all(it => @progress(it).drawing is none or @progress(it) == earlier.progress(it))
-}
-
 // The nights that may have been won before there were seals. Their switches don't matter.
 pub fn Week.won_without_seal(self) -> List<Progress> {
   Night.all
