@@ -10,6 +10,7 @@ import ./editor { Editor }
 import ./excavation { Excavation }
 import ./game { Game }
 import ./keys
+import ./late_seals { with_late_seal }
 import ./masthead { Masthead }
 import ./notebook { Notebook }
 import ./opening { Opening }
@@ -33,6 +34,9 @@ claim before play.deal_market(_) {
 }
 
 claim never uses Progress.with_market except [play.deal_market]
+
+// No market is replaced with its seal still unsaved.
+claim before Progress.with_market(left, _) { with_late_seal returned left }
 
 // A worker needs the connection to start, so only the function that gives up on it may ask for one.
 claim never uses worker.Workers except [background.run]

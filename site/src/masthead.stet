@@ -3,6 +3,7 @@ import icons { Icon }
 import widgets/floating
 import widgets/menus
 import ./help { Help }
+import ./late_seals
 import ./leaving
 import ./nights { Night }
 import ./play
@@ -63,7 +64,7 @@ pub view Masthead() {
 
 view NightItem(night: Night) {
   live best = play.best_on(night)
-  live seal = play.seal_on(night)
+  live seal = late_seals.seal_on(night)
   live sealed = if @seal is some(spares) { ", seal of {spares}" } else { "" }
 
   <menus.RadioItem

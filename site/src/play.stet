@@ -1,13 +1,12 @@
 // The state of the night that's being played.
 import storage
-import ./background
 import ./game { Advice, Game }
+import ./late_seals { with_late_seal }
 import ./lineup { Lineup, Place }
 import ./market { Lanterns }
 import ./nights { Night }
 import ./progress { Progress }
 import ./saving
-import ./seals { higher }
 import ./sound
 import ./stalls { total_draw }
 import ./wiring { Wiring }
@@ -30,8 +29,6 @@ pub var sitting = 0
 
 // Whether the power has only just come on, as opposed to being looked up in the notebook.
 pub var is_fresh = false
-
-pub live week = saving.week
 
 pub live night = @progress.night
 pub live market_number = @progress.number
@@ -72,45 +69,22 @@ fn resume(saved: Progress) {
 // Another tab may have saved, perhaps in this same night.
 pub fn catch_up() {
   saving.read_again()
-  saved = @week.progress(@night)
+  saved = saving.week.progress(@night)
   if saved != @progress { resume(saved) }
 }
 
-pub fn best_on(other: Night) -> Lanterns { @week.progress(other).best_score() }
-
-// The seals of markets that were opened before there were any. Each is saved by its night's next
-// move.
-var late_seals = Map<Night, Size?>()
-
-live unsealed = @week.won_without_seal()
-
-// Dealing a market again is too slow to do as the list of nights opens.
-task find_late_seals {
-  restart on @unsealed
-
-  nights = @unsealed
-  @late_seals = if nights.is_empty() { Map() } else { await background.run(() => seals_in(nights)) }
-}
-
-fn seals_in(nights: [Progress]) -> Map<Night, Size?> {
-  Map.of(nights, saved => (saved.night, saved.resumed().seal()))
-}
-
-pub fn seal_on(other: Night) -> Size? {
-  in_market = if other == @night { @game.seal() } else { @late_seals.get(other) else none }
-  higher(@week.progress(other).best_seal(), in_market)
-}
+pub fn best_on(other: Night) -> Lanterns { saving.week.progress(other).best_score() }
 
 pub fn go_to(chosen: Night) {
   @tabs_night.set(chosen)
   if chosen == @night { return }
-  resume(@week.progress(chosen))
+  resume(saving.week.progress(chosen))
   @last_night.set(chosen)
 }
 
 // Returns false if the tab was behind, and has caught up instead.
 pub fn deal_market(number: u32) -> Bool {
-  next = @progress.with_market(number, @game)
+  next = with_late_seal(@progress, @game).with_market(number)
   if not store(next) { return false }
   resume(next)
   true

@@ -59,7 +59,7 @@ pub fn Progress.best_seal(self) -> Size? {
 }
 
 // Whether `later` has the higher of this night's seal and the game's, so none is lost or made up.
-spec fn Progress.passes_seal_to(self, later: Progress, game: Game) -> Bool {
+pub spec fn Progress.passes_seal_to(self, later: Progress, game: Game) -> Bool {
   kept = later.best_seal()
   is_at_least(kept, @best_seal())
     and is_at_least(kept, game.seal())
@@ -87,11 +87,10 @@ pub fn Progress.updated(self, game: Game, switches: Lineup) -> Progress {
   }
 }
 
-// The game that's left may have a seal that was never saved, if it was opened before there were
-// any.
-pub fn Progress.with_market(self, number: u32, left: Game) -> Progress {
+// Only the night's prizes go on to its next market.
+pub fn Progress.with_market(self, number: u32) -> Progress {
   claim result.night == @night and result.best_score() == @best_score()
-  claim if left.budget == @night.spares { @passes_seal_to(result, left) }
+  claim result.best_seal() == @best_seal()
 
   // Everyone starts a market alike, whatever they had played.
   claim result.number == number
@@ -99,8 +98,7 @@ pub fn Progress.with_market(self, number: u32, left: Game) -> Progress {
     identical(game, Game(deal(@night, number), @night.spares))
   }
 
-  seal = SavedSeal { spares: higher(@best_seal(), left.seal()) }
-  Progress { night: @night, number, seal, best: @best_score() }
+  Progress { night: @night, number, seal: SavedSeal { spares: @best_seal() }, best: @best_score() }
 }
 
 // Saved text can be edited by hand, so stalls that the night doesn't have are left out.

@@ -1,6 +1,5 @@
 // Reading the nights from what's in the browser's storage.
 import json
-import ./lineup { Lineup }
 import ./nights { Night }
 import ./old_week { OldWeek }
 import ./progress { Progress, first_visit }
@@ -95,10 +94,3 @@ pub fn Snapshot.week(self) -> Week {
 }
 
 pub fn Week.progress(self, night: Night) -> Progress { @nights[Int(night)] }
-
-// The nights that may have been won before there were seals. Their switches don't matter.
-pub fn Week.won_without_seal(self) -> List<Progress> {
-  Night.all
-    .map(night => Progress { ..@progress(night), switches: Lineup {} })
-    .filter(it => it.opened_with is not none and it.best_score() == 3 and it.best_seal() is none)
-}
