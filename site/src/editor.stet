@@ -20,9 +20,8 @@ fn guidance() -> Text {
   }
 
   if play.switches.is_empty() { return "Switch on some stalls to see what it predicts." }
-  dark = play.game.predicted(play.switches)
-  if dark.is_empty() { return "It predicts that this lineup holds." }
-  "It predicts a blackout at {words.names(play.stalls, dark)}."
+  if play.predicted.is_empty() { return "It predicts that this lineup holds." }
+  "It predicts a blackout at {words.names(play.stalls, play.predicted)}."
 }
 
 pub view Editor() {

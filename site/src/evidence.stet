@@ -2,7 +2,7 @@
 // nothing in this file can give it away.
 must only panic explicitly
 
-import ./fuses { power_up }
+import ./fuses { blackout }
 import ./game { Trial }
 import ./lineup { Lineup, max_stalls }
 import ./market { Market }
@@ -14,8 +14,9 @@ import ./wiring { Wiring }
 pub data Evidence { stalls: List<Stall>, cords: Size, trials: List<Trial> }
   where stalls.size <= max_stalls
 
+// The stalls that would go dark if this were the wiring.
 pub fn Evidence.dark(self, wiring: Wiring, lineup: Lineup) -> Lineup {
-  power_up(@stalls, wiring.fuses(), lineup).dark
+  blackout(@stalls, wiring.fuses(), lineup)
 }
 
 // Fitting goes by the dark stalls alone.
@@ -78,6 +79,6 @@ fn Evidence.most_telling_first(self, drawing: Wiring) -> List<Lineup> {
   drawn = drawing.fuses()
   Lineup.all(@stalls.size).sorted_by(lineup => {
     load = total_draw(@stalls, lineup)
-    if power_up(@stalls, drawn, lineup).dark.is_empty() { (0, -load) } else { (1, load) }
+    if blackout(@stalls, drawn, lineup).is_empty() { (0, -load) } else { (1, load) }
   })
 }

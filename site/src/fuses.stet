@@ -63,3 +63,8 @@ pub fn power_up(stalls: [Stall], fuses: [Fuse], lineup: Lineup) -> Outcome {
 
   Outcome { checks, dark }
 }
+
+// The stalls that go dark.
+pub fn blackout(stalls: [Stall], fuses: [Fuse], lineup: Lineup) -> Lineup {
+  power_up(stalls, fuses, lineup).dark
+}

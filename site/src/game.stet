@@ -2,7 +2,6 @@
 must only panic explicitly
 
 import ./evidence { Answer, Evidence }
-import ./fuses { power_up }
 import ./lineup { Lineup }
 import ./market { Market, Sighting, Verdict }
 import ./stalls { total_crowd, total_draw }
@@ -145,17 +144,6 @@ pub fn Game.record(edit self, lineup: Lineup, is_tip: Bool = false) {
   @notebook.push(trial)
 }
 
-// The stalls that would go dark if the drawing were right.
-pub fn Game.predicted(self, lineup: Lineup) -> Lineup {
-  power_up(@market.stalls, @drawing.fuses(), lineup).dark
-}
-
-pub fn Game.explains(self, trial: Trial) -> Bool {
-  claim if @notebook.has(trial) { result == @market.agrees(@drawing, trial.lineup) }
-
-  @predicted(trial.lineup) == trial.seen.dark
-}
-
 pub fn Game.redraw(edit self, take drawing: Wiring) {
   claim if old @is_over() or drawing.sockets.size != @market.stalls.size {
     identical(self, old self)
@@ -170,6 +158,11 @@ pub fn Game.redraw(edit self, take drawing: Wiring) {
 pub fn Game.evidence(self) -> Evidence {
   // The buried wiring is never ruled out.
   claim result.allows(@market.wiring)
+
+  // The drawing fits a trial just if it has the real blackout for that lineup.
+  claim every trial in @notebook {
+    result.fits(@drawing, trial) == @market.agrees(@drawing, trial.lineup)
+  }
 
   evidence_of(@market, @notebook)
 }
@@ -222,8 +215,9 @@ pub fn Game.ask_auntie(edit self) -> Advice? {
   }
 
   if not @can_afford_tip() { return none }
-  if @notebook.first_where(trial => not @explains(trial)) is some(unexplained) {
-    return Advice.reread(unexplained.lineup)
+  evidence = @evidence()
+  if @notebook.first_where(trial => not evidence.fits(@drawing, trial)) is some(misfit) {
+    return Advice.reread(misfit.lineup)
   }
 
   lineup = @market.mistake_in(@drawing) else return Advice.looks_right

@@ -2,7 +2,7 @@
 must only panic explicitly
 
 import ./brief
-import ./fuses { Fuse, Outcome, power_up }
+import ./fuses { Outcome, blackout, power_up }
 import ./lineup { Lineup, Place }
 import ./stalls { Stall, total_crowd, total_draw }
 import ./wiring { Wiring }
@@ -28,10 +28,6 @@ pub fn Market.sighting(self, lineup: Lineup) -> Sighting {
   outcome = @outcome(lineup)
   proof brief.is_followed(self, lineup)
   Sighting { dark: outcome.dark, blown: outcome.blown_count() }
-}
-
-fn blackout(stalls: [Stall], fuses: [Fuse], lineup: Lineup) -> Lineup {
-  power_up(stalls, fuses, lineup).dark
 }
 
 pub spec fn Market.offers(self, lineup: Lineup) -> Bool {

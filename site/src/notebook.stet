@@ -1,4 +1,4 @@
-// The record of every trial, and of whether the drawing explains it.
+// The record of every trial, and of whether the drawing fits it.
 import fields
 import icons { Icon }
 import extra/data_table

@@ -15,11 +15,11 @@ fn last_word() -> Text {
     :would_bring(visitors) => " This lineup would bring {visitors} visitors if it holds."
   })
 
-  if play.prospect is not :blows and not play.game.predicted(play.switches).is_empty() {
+  if play.prospect is not :blows and not play.predicted.is_empty() {
     text.add(" Your drawing says that this lineup blows a fuse!")
   }
 
-  misfits = play.game.notebook.count(trial => not play.game.explains(trial))
+  misfits = play.fits.size - play.fitting
   if misfits > 0 {
     text.add(" Your drawing doesn't fit {misfits} of your trials.")
   }

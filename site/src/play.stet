@@ -38,8 +38,11 @@ pub live load = total_draw(@stalls, @switches)
 pub live prospect = @game.prospect(@switches)
 
 // Whether the drawing fits each trial, and how many it does.
-pub live fits = @game.notebook.map(trial => @game.explains(trial))
+pub live fits = @evidence.trials.map(trial => @evidence.fits(@game.drawing, trial))
 pub live fitting = @fits.count(does => does)
+
+// The stalls that the drawing says would go dark, with the switches as they are.
+pub live predicted = @evidence.dark(@game.drawing, @switches)
 
 // What the switches are known to do. Nothing is secret once the night is over.
 pub live seen = if @game.is_over() {

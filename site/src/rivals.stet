@@ -6,7 +6,7 @@
 // no stalls, or one that can never blow, does nothing. Two fuses with the same stalls act as the
 // weaker alone, and only one of them ever blows. So all of those are left out.
 import ./evidence { Evidence }
-import ./fuses { Fuse, power_up }
+import ./fuses { Fuse, blackout }
 import ./lineup { Lineup }
 import ./stalls { total_draw }
 import ./survey
@@ -77,7 +77,7 @@ fn Search.new(evidence: Evidence, drawing: Wiring, lineups: [Lineup], takes_any:
   questions = lineups
     .map(lineup => Question {
       lineup,
-      lit: lineup.without(power_up(evidence.stalls, drawn, lineup).dark),
+      lit: lineup.without(blackout(evidence.stalls, drawn, lineup)),
     })
     // Stalls that have been lit together hold in every possible wiring.
     .filter(it => it.lit != it.lineup or carried[it.lineup.bits] < amps[it.lineup.bits])
