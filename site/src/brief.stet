@@ -1,6 +1,6 @@
 // The brief's rule for blackouts, said of the tree itself, with no list of fuses and no loop. It's
 // never run. `Market.sighting` is proved to follow it, so keep the two apart.
-import ./fuses { Check, is_cut_off }
+import ./fuses { Reading, is_cut_off }
 import ./lineup { Lineup, Place }
 import ./market { Market }
 import ./wiring { Outlet }
@@ -48,11 +48,11 @@ pub proof fn is_followed(market: Market, lineup: Lineup) {
   claim outcome.blown_count()
     == market.wiring.outlets().count(outlet => blows(market, lineup, outlet))
   claim every place: Place { outcome.dark.has(place) == goes_dark(market, lineup, place) } by {
-    same_stalls_go_dark(market, lineup, outcome.checks, place)
+    same_stalls_go_dark(market, lineup, outcome.readings, place)
   }
 
-  checks_are_right(market, lineup, outcome.checks.size)
-  same_fuses_blow(market, lineup, outcome.checks)
+  readings_are_right(market, lineup, outcome.readings.size)
+  same_fuses_blow(market, lineup, outcome.readings)
 }
 
 // Of two fuses that serve one stall, the one that's farther out is checked sooner.
@@ -89,30 +89,33 @@ proof fn farther_is_sooner(market: Market, place: Place) {
   }
 }
 
-// Whether each of the first `count` checks blew its fuse just if the brief says that it blows.
-spec fn are_right(market: Market, lineup: Lineup, checks: [Check], count: Int) -> Bool {
+// Whether each of the first `count` readings has its fuse blown just if the brief says that it
+// blows.
+spec fn are_right(market: Market, lineup: Lineup, readings: [Reading], count: Int) -> Bool {
   every at in 0..count {
-    checks[at].is_blown == blows(market, lineup, market.wiring.farthest_first()[at])
+    readings[at].is_blown == blows(market, lineup, market.wiring.farthest_first()[at])
   }
 }
 
-// A stall is cut off by an earlier check just if a fuse that's farther out has blown.
+// A stall is cut off by an earlier fuse just if one that's farther out has blown.
 proof fn cut_off_farther_out(
   market: Market,
   lineup: Lineup,
-  checks: [Check],
+  readings: [Reading],
   at: Size,
   place: Place,
 ) {
   spec order = market.wiring.farthest_first()
   spec in_order = market.wiring.fuses()
 
-  require at < order.size and checks.size == order.size and are_right(market, lineup, checks, at)
+  require at < order.size
+    and readings.size == order.size
+    and are_right(market, lineup, readings, at)
 
   claim loads(market, lineup, order[at], place)
     == (lineup.has(place)
       and in_order[at].stalls.has(place)
-      and not is_cut_off(place, in_order, checks, at))
+      and not is_cut_off(place, in_order, readings, at))
 
   farther_is_sooner(market, place)
   prove every i, outlet in order {
@@ -123,79 +126,79 @@ proof fn cut_off_farther_out(
     if market.wiring.distance(farther) > market.wiring.distance(order[at])
         and serves(market, farther, place)
         and blows(market, lineup, farther) {
-      is_cut_off(place, in_order, checks, at)
+      is_cut_off(place, in_order, readings, at)
     }
   } by {
     prove order.find(farther) is some(turn)
       and turn < at
-      and checks[turn].is_blown
+      and readings[turn].is_blown
       and in_order[turn].stalls.has(place)
   }
 }
 
-// By induction: if the earlier checks are right, the next has the right load.
-proof fn checks_are_right(market: Market, lineup: Lineup, count: Size) {
+// By induction: if the earlier readings are right, the next has the right load.
+proof fn readings_are_right(market: Market, lineup: Lineup, count: Size) {
   spec order = market.wiring.farthest_first()
-  spec checks = market.outcome(lineup).checks
+  spec readings = market.outcome(lineup).readings
 
   require count <= order.size
 
-  claim are_right(market, lineup, checks, count)
+  claim are_right(market, lineup, readings, count)
 
   if count == 0 { return }
   last = count - 1
-  checks_are_right(market, lineup, last)
+  readings_are_right(market, lineup, last)
   prove every place: Place {
-    checks[last].stalls.has(place) == loads(market, lineup, order[last], place)
+    readings[last].stalls.has(place) == loads(market, lineup, order[last], place)
   } by {
-    cut_off_farther_out(market, lineup, checks, last, place)
+    cut_off_farther_out(market, lineup, readings, last, place)
   }
 
   prove every n in 0..=market.stalls.size {
     load_on(market, lineup, order[last], n)
-      == range_list(0, n).sum(place => if checks[last].stalls.has(place) {
+      == range_list(0, n).sum(place => if readings[last].stalls.has(place) {
         Int(market.stalls[place].draw)
       } else {
         0
       })
   }
 
-  prove load_on(market, lineup, order[last], market.stalls.size) == checks[last].load
-  prove checks[last].is_blown == blows(market, lineup, order[last])
+  prove load_on(market, lineup, order[last], market.stalls.size) == readings[last].load
+  prove readings[last].is_blown == blows(market, lineup, order[last])
 }
 
-proof fn same_fuses_blow(market: Market, lineup: Lineup, checks: [Check]) {
+proof fn same_fuses_blow(market: Market, lineup: Lineup, readings: [Reading]) {
   spec order = market.wiring.farthest_first()
 
-  require checks.size == order.size and are_right(market, lineup, checks, checks.size)
+  require readings.size == order.size and are_right(market, lineup, readings, readings.size)
 
-  claim checks.count(check => check.is_blown)
+  claim readings.count(reading => reading.is_blown)
     == market.wiring.outlets().count(outlet => blows(market, lineup, outlet))
 
-  prove every n in 0..=checks.size {
-    checks[..n].count(check => check.is_blown)
+  prove every n in 0..=readings.size {
+    readings[..n].count(reading => reading.is_blown)
       == order[..n].count(outlet => blows(market, lineup, outlet))
   }
 }
 
-proof fn same_stalls_go_dark(market: Market, lineup: Lineup, checks: [Check], place: Place) {
+proof fn same_stalls_go_dark(market: Market, lineup: Lineup, readings: [Reading], place: Place) {
   spec order = market.wiring.farthest_first()
   spec in_order = market.wiring.fuses()
 
-  require checks.size == order.size and are_right(market, lineup, checks, checks.size)
+  require readings.size == order.size and are_right(market, lineup, readings, readings.size)
 
   claim goes_dark(market, lineup, place)
-    == (lineup.has(place) and is_cut_off(place, in_order, checks, checks.size))
+    == (lineup.has(place) and is_cut_off(place, in_order, readings, readings.size))
 
   farther_is_sooner(market, place)
 
   prove every outlet: Outlet {
     if serves(market, outlet, place) and blows(market, lineup, outlet) {
-      is_cut_off(place, in_order, checks, checks.size)
+      is_cut_off(place, in_order, readings, readings.size)
     }
   } by {
     prove order.find(outlet) is some(turn)
-      and checks[turn].is_blown
+      and readings[turn].is_blown
       and in_order[turn].stalls.has(place)
   }
 }

@@ -1,6 +1,6 @@
 // A wiring as it lies under the street, showing what it would do with the switches as they are.
 import icons { Icon }
-import ./fuses { Check, power_up }
+import ./fuses { Reading, power_up }
 import ./layout { Wire, arrange, box_height }
 import ./lineup { Lineup }
 import ./play
@@ -38,7 +38,7 @@ pub view Diagram(
       turn = wiring.farthest_first().find(spot.outlet) else continue
       <OutletBox
         outlet={spot.outlet}
-        check={@outcome.checks[turn]}
+        reading={@outcome.readings[turn]}
         style.left="{spot.top.x}%"
         style.top="{@plan.percent(spot.top.y)}%"
         style.height="{box_height}px"
@@ -65,22 +65,22 @@ view Cable(wire: Wire, serves: Lineup, dark: Lineup) {
   </g>
 }
 
-view OutletBox(outlet: Outlet, check: Check, children: view(), ...div) {
+view OutletBox(outlet: Outlet, reading: Reading, children: view(), ...div) {
   <div
     class="box outlet-{outlet.name}"
-    class.blown={check.is_blown}
+    class.blown={reading.is_blown}
     role="group"
     aria-label={outlet.label}
     ...
   >
     <div class="plate">
       <span class="title">{outlet.label}</span>
-      if check.load > 0 {
+      if reading.load > 0 {
         <span class="load">
-          <Icon name={if check.is_blown { icons.flame } else { icons.zap }}/>
-          "{check.load} A"
+          <Icon name={if reading.is_blown { icons.flame } else { icons.zap }}/>
+          "{reading.load} A"
           <span class="sr-only">
-            if check.is_blown { " would blow it" } else { " would hold" }
+            if reading.is_blown { " would blow it" } else { " would hold" }
           </span>
         </span>
       }

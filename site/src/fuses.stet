@@ -8,38 +8,38 @@ import ./stalls { Stall, draw_of, total_draw }
 pub data Fuse { rating: Size, stalls: Lineup }
 
 // One fuse at the moment that it was checked: the stalls still drawing on it, and their load.
-pub data Check { stalls: Lineup, load: Int, is_blown: Bool }
+pub data Reading { stalls: Lineup, load: Int, is_blown: Bool }
 
-// There's a check for each fuse, in the fuses' order.
-pub data Outcome { checks: List<Check>, dark: Lineup }
+// There's a reading for each fuse, in the fuses' order.
+pub data Outcome { readings: List<Reading>, dark: Lineup }
 
-pub fn Outcome.blown_count(self) -> Size { @checks.count(check => check.is_blown) }
+pub fn Outcome.blown_count(self) -> Size { @readings.count(reading => reading.is_blown) }
 
 // Whether one of the first `count` fuses has blown and cut this stall off.
-pub spec fn is_cut_off(place: Place, fuses: [Fuse], checks: [Check], count: Int) -> Bool {
-  any at in 0..count { checks[at].is_blown and fuses[at].stalls.has(place) }
+pub spec fn is_cut_off(place: Place, fuses: [Fuse], readings: [Reading], count: Int) -> Bool {
+  any at in 0..count { readings[at].is_blown and fuses[at].stalls.has(place) }
 }
 
 // Checks the fuses in the order given. One that blows takes its load off all those after it.
 pub fn power_up(stalls: [Stall], fuses: [Fuse], lineup: Lineup) -> Outcome {
-  claim result.checks.size == fuses.size
-  claim every at, check in result.checks {
-    check.is_blown == (check.load > fuses[at].rating)
-      and check.load == draw_of(stalls, check.stalls)
+  claim result.readings.size == fuses.size
+  claim every at, reading in result.readings {
+    reading.is_blown == (reading.load > fuses[at].rating)
+      and reading.load == draw_of(stalls, reading.stalls)
   }
 
-  claim every at, check in result.checks {
+  claim every at, reading in result.readings {
     every place: Place {
-      check.stalls.has(place)
+      reading.stalls.has(place)
         == (lineup.has(place)
           and fuses[at].stalls.has(place)
-          and not is_cut_off(place, fuses, result.checks, at))
+          and not is_cut_off(place, fuses, result.readings, at))
     }
   }
 
   claim every place: Place {
     result.dark.has(place)
-      == (lineup.has(place) and is_cut_off(place, fuses, result.checks, fuses.size))
+      == (lineup.has(place) and is_cut_off(place, fuses, result.readings, fuses.size))
   }
 
   // No fuse is left overloaded, and nothing goes dark unless some fuse was asked for too much.
@@ -50,18 +50,18 @@ pub fn power_up(stalls: [Stall], fuses: [Fuse], lineup: Lineup) -> Outcome {
   claim result.dark.is_empty()
     == every fuse in fuses { draw_of(stalls, lineup.among(fuse.stalls)) <= fuse.rating }
 
-  claim result.dark.is_empty() == every check in result.checks { not check.is_blown }
+  claim result.dark.is_empty() == every reading in result.readings { not reading.is_blown }
 
-  var checks = List<Check>(), dark = Lineup {}
+  var readings = List<Reading>(), dark = Lineup {}
   for fuse in fuses {
-    drawing = lineup.without(dark).among(fuse.stalls)
-    load = total_draw(stalls, drawing)
+    powered = lineup.without(dark).among(fuse.stalls)
+    load = total_draw(stalls, powered)
     is_blown = load > fuse.rating
-    if is_blown { dark = dark.plus(drawing) }
-    checks.push(Check { stalls: drawing, load, is_blown })
+    if is_blown { dark = dark.plus(powered) }
+    readings.push(Reading { stalls: powered, load, is_blown })
   }
 
-  Outcome { checks, dark }
+  Outcome { readings, dark }
 }
 
 // The stalls that go dark.

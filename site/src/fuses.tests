@@ -17,7 +17,7 @@ test "a fuse holds at its rating, and blows one amp over it" {
 test "a far fuse that blows saves the one behind it" {
   found = outcome(6, 7, [0, 1, 2, 3])
   expect found.dark.places() == [0, 1] and found.blown_count() == 1
-  expect found.checks.map(check => check.load) == [7, 7]
+  expect found.readings.map(reading => reading.load) == [7, 7]
 }
 
 test "both blow if what's left is still too much" {

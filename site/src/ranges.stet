@@ -32,7 +32,7 @@ pub fn fitting_ratings(evidence: Evidence, drawing: Wiring, outlet: Outlet) -> R
   for trial in evidence.trials {
     weak = power_up(evidence.stalls, weakest, trial.lineup)
     strong = power_up(evidence.stalls, strongest, trial.lineup)
-    load = weak.checks[turn].load
+    load = weak.readings[turn].load
     prove every rating: Rating {
       evidence.dark(with_rating(drawing, outlet, rating), trial.lineup)
         == if rating < load { weak.dark } else { strong.dark }
@@ -116,12 +116,12 @@ proof fn only_blowing_matters(
     fuse.stalls == other[at].stalls and (at == turn or fuse.rating == other[at].rating)
   }
 
-  spec is_alike = first.checks[turn].is_blown == second.checks[turn].is_blown
+  spec is_alike = first.readings[turn].is_blown == second.readings[turn].is_blown
   claim every at in 0..count {
-    if at < turn or is_alike { first.checks[at].is_blown == second.checks[at].is_blown }
+    if at < turn or is_alike { first.readings[at].is_blown == second.readings[at].is_blown }
   }
 
-  claim if turn < count { first.checks[turn].load == second.checks[turn].load }
+  claim if turn < count { first.readings[turn].load == second.readings[turn].load }
   claim if count == one.size and is_alike { first.dark == second.dark }
 
   if count == 0 { return }
@@ -129,10 +129,10 @@ proof fn only_blowing_matters(
   only_blowing_matters(stalls, one, other, lineup, turn, last)
   if last > turn and not is_alike { return }
   prove every place: Place {
-    is_cut_off(place, one, first.checks, last) == is_cut_off(place, other, second.checks, last)
+    is_cut_off(place, one, first.readings, last) == is_cut_off(place, other, second.readings, last)
   }
 
-  have_same_stalls(first.checks[last].stalls, second.checks[last].stalls)
+  have_same_stalls(first.readings[last].stalls, second.readings[last].stalls)
   if count < one.size or not is_alike { return }
 
   have_same_stalls(first.dark, second.dark)

@@ -59,7 +59,9 @@ pub fn hold(plug: Plug) { @held = plug }
 
 pub fn let_go() { @held = none }
 
-pub fn can_plug_into(outlet: Outlet) -> Bool { @held is some(plug) and @drawing.fits(plug, outlet) }
+pub fn can_plug_into(outlet: Outlet) -> Bool {
+  @held is some(plug) and @drawing.can_plug_in(plug, outlet)
+}
 
 pub fn plug_into(outlet: Outlet) {
   plug = @held else return

@@ -154,8 +154,8 @@ pub proof fn tracing_follows_the_cords(wiring: Wiring, outlet: Outlet, other: Ou
 
 pub type Plug = stall(Place) | cord(Outlet)
 
-// A plug fits any outlet that's there, unless that would make a loop.
-pub fn Wiring.fits(self, plug: Plug, outlet: Outlet) -> Bool {
+// A plug can go into any outlet that's there, unless that would make a loop.
+pub fn Wiring.can_plug_in(self, plug: Plug, outlet: Outlet) -> Bool {
   spec makes_loop = plug is :cord(cord) and @feeds(cord, outlet)
   claim result == (@outlet_of(plug) is not none and @has(outlet) and not makes_loop)
 
@@ -188,16 +188,21 @@ pub fn Wiring.plugs_in(self, outlet: Outlet) -> List<Plug> {
   @plugs().filter(plug => @outlet_of(plug) == outlet)
 }
 
-// Does nothing if the plug doesn't fit.
+// Does nothing if the plug can't go there.
 pub fn Wiring.plug_in(edit self, plug: Plug, outlet: Outlet) {
-  claim if old @fits(plug, outlet) { @outlet_of(plug) == outlet } else { identical(self, old self) }
+  claim if old @can_plug_in(plug, outlet) {
+    @outlet_of(plug) == outlet
+  } else {
+    identical(self, old self)
+  }
+
   claim every other: Plug {
     other == plug or @outlet_of(other) == (old self).outlet_of(other)
   }
 
   claim every other: Outlet { @rating(other) == (old self).rating(other) }
 
-  if not @fits(plug, outlet) { return }
+  if not @can_plug_in(plug, outlet) { return }
   match plug {
     :stall(place) => @sockets[place] = outlet
     :cord(cord) => @cords[cord] = Cord { source: outlet, rating: @rating(cord) }
