@@ -1,6 +1,7 @@
 // A saved night holds only its market's number, so these have to stay as they were first dealt. If
-// one fails, games that are under way would change too. Undo what did it, or else give the week a
-// new storage key in play.stet, and only then write the new markets here.
+// one fails, games that are under way would change too. Undo what did it, or else give the
+// nights a new `key_prefix` in save_keys.stet and stop reading the old week. Only then write the
+// new markets here.
 import codec
 import sha256
 import ./market { Market }

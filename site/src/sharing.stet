@@ -6,24 +6,11 @@ import widgets/toasts
 import ./copier { Copier }
 import ./leaving
 import ./links { Link, read_link }
+import ./own_address { plain_address }
 import ./play
 
-fn plain_address() -> Text { window.origin + window.location.pathname }
-
-// The router can't start at an address that has a name or a password, so the page goes on to the
-// one without them. This can't be a task, since only a var's first value comes before the router.
-var is_moving_on = leave_password_behind()
-
-fn leave_password_behind() -> Bool {
-  // The document's address is the only one that shows them.
-  if document.url.split('/').list().get(2)?.has('@') != true { return false }
-  address = plain_address() + window.location.search + window.location.hash
-  window.location.replace(safe_href(address.replace(`\`, "%5C")) else return false)
-  true
-}
-
 task follow_link {
-  if @is_moving_on { return }
+  if own_address.is_moving_on { return }
   request = read_link(router.query("night"), router.query("market"))
   if request is :nothing { return }
 
