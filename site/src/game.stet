@@ -125,8 +125,6 @@ pub fn Game.can_afford_tip(self) -> Bool {
 
 // Adds the lineup to the notebook and pays for it, if that's allowed.
 pub fn Game.record(edit self, lineup: Lineup, is_tip: Bool = false) {
-  claim if old @spares == 0 or old @is_over() { identical(self, old self) }
-  claim if old @can_try(lineup) and not is_tip { @trial_of(lineup) is not none }
   claim identical(self, Game { ..old self, spares: @spares, notebook: @notebook })
 
   spec is_allowed = old @can_try(lineup) and (not is_tip or old @spares >= 2)

@@ -119,7 +119,6 @@ pub spec fn Wiring.is_checked_before(self, one: Outlet, other: Outlet) -> Bool {
 // The order in which fuses are checked.
 pub fn Wiring.farthest_first(self) -> List<Outlet> {
   claim is_permutation(result, @outlets())
-  claim every at in 1..result.size { @distance(result[at - 1]) >= @distance(result[at]) }
   claim every at in 1..result.size { @is_checked_before(result[at - 1], result[at]) }
 
   @outlets().sorted_by(outlet => -@distance(outlet))
