@@ -1,9 +1,9 @@
 import test_tabs { BrowserTab, css, wait }
 import ./player {
-  ask_to_deal, check_drawing, load_game, open_muted, pick, set_fuse, switched_on, try_out,
-  draw_monday, key_of, storage_of,
+  ask_to_deal, check_drawing, draw_monday, open_muted, pick, set_fuse, switched_on, try_out,
 }
-import ./samples { after_trials, saturday_trials }
+import ./samples { after_trials, monday_trials, saturday_trials }
+import ./stored { key_of, load_game, storage_of }
 
 with test_tabs
 
@@ -40,7 +40,7 @@ test "Check suggests a lineup without trying it, and then finds the drawing prov
 
 test "the page says that it's checking, and takes other moves meanwhile" {
   tab = open_muted()
-  load_game(tab, :monday, after_trials(:monday, [15, 10, 12, 7]))
+  load_game(tab, :monday, after_trials(:monday, monday_trials))
   tab.press("k")
   tab.press("4")
   expect said(tab) == "Checking…" and switched_on(tab) == ["Arcade"]

@@ -4,11 +4,10 @@ import test_tabs { BrowserTab, css, wait }
 import ./damage { report_damage }
 import ./nights { Night }
 import ./old_week { OldWeek }
-import ./player {
-  ask_to_deal, choose_night, key_of, open_muted, saved_week, snapshot_of, set_storage, storage_of,
-}
+import ./player { ask_to_deal, choose_night, open_muted }
 import ./progress { Progress }
 import ./samples { played }
+import ./stored { key_of, saved_week, set_storage, snapshot_of, storage_of }
 
 with test_tabs
 

@@ -1,6 +1,6 @@
 import ./game { Game }
 import ./nights { Night, deal }
-import ./samples { after_trials, saturday_trials }
+import ./samples { after_trials, monday_trials, saturday_trials }
 
 test "with the real wiring drawn, trying each suggestion proves it within the spares and 40 trials" {
   set_time_limit(120s)
@@ -34,7 +34,7 @@ test "a drawing fits with the wrong count of blown fuses, but a possible wiring 
 }
 
 test "a drawing can be proved with more cords than are buried" {
-  var game = after_trials(:monday, [15, 10, 12, 7])
+  var game = after_trials(:monday, monday_trials)
   var drawing = copy game.drawing
   drawing.add_cord(:b, 6)
   drawing.plug_in(:stall(1), :b)

@@ -1,4 +1,4 @@
-import ./samples { after_trials, chain, street }
+import ./samples { after_trials, chain, monday_trials, street }
 import ./wiring { Rating }
 
 fn sample(spares: Size) -> Game { Game(Market { stalls: street, wiring: chain() }, spares) }
@@ -63,7 +63,7 @@ test "the opening calls a drawing proved just when Check does, and three lantern
   // The first of these notebooks proves the real wiring, and the other may.
   var game = after_trials(
     :monday,
-    if each(true, false) { [15, 10, 12, 7] } else { tried.map(bits => bits % 16) },
+    if each(true, false) { monday_trials } else { tried.map(bits => bits % 16) },
   )
   var drawing = copy game.drawing
   drawing.set_rating(:a, each(7, cord_rating))

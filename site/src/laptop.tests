@@ -2,10 +2,11 @@
 import test_tabs { BrowserTab, css }
 import ./lineup { Lineup }
 import ./nights { Night, deal }
-import ./player { check_drawing, load, load_game, move_plug, open_with, perform, plug_of }
+import ./player { check_drawing, move_plug, open_with, perform, plug_of }
 import ./progress { Move, Progress }
 import ./reach { expect_inside, expect_uncovered, open_both_ways, tangle }
 import ./samples { after_trials, longest_answer }
+import ./stored { load, load_game }
 
 with test_tabs
 

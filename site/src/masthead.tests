@@ -1,10 +1,9 @@
 import test_tabs { BoundingBox, BrowserTab, css, open_tab }
 import ./nights { Night }
-import ./player {
-  ask_to_deal, draw_monday, load, market_shown, open_muted, open_with, set_fuse, try_out,
-}
+import ./player { ask_to_deal, draw_monday, market_shown, open_muted, open_with, set_fuse, try_out }
 import ./progress { Progress }
 import ./reach { expect_inside, open_both_ways }
+import ./stored { load }
 
 with test_tabs
 

@@ -1,8 +1,6 @@
 import test_tabs { BrowserTab, css, open_tab }
-import ./player {
-  choose_night, draw_monday, open_muted, open_with, pick, set_fuse, switched_on, try_out,
-}
 import ./lineup { Lineup }
+import ./player { choose_night, draw_monday, open_muted, open_with, pick, set_fuse, switched_on }
 
 with test_tabs
 

@@ -3,10 +3,11 @@ import test_tabs { BrowserTab, css }
 import ./lineup { Lineup }
 import ./model { depth }
 import ./nights { Night, deal }
-import ./player { check_drawing, load, load_game, market_shown, move_plug, set_fuse }
+import ./player { check_drawing, market_shown, move_plug, set_fuse }
 import ./progress { Move, Progress }
 import ./reach { expect_inside, expect_uncovered, open_both_ways, open_still, tangle }
 import ./samples { after_trials, longest_answer }
+import ./stored { load, load_game }
 import ./wiring { Outlet, Wiring }
 
 with test_tabs

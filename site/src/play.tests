@@ -1,9 +1,9 @@
 import test_tabs { css, open_tab }
 import ./player {
-  Deed, choose_night, draw_monday, market_shown, open_muted, open_with, perform, set_storage,
-  storage_of, try_out,
+  Deed, choose_night, draw_monday, market_shown, open_muted, open_with, perform, try_out,
 }
 import ./seal { listed }
+import ./stored { set_storage, storage_of }
 
 with test_tabs
 

@@ -2,15 +2,8 @@
 //
 // Generator (10 A) ─┬─ Ices (6 A, 8 visitors)
 //                   └─ Cord (7 A) ── Noodles (2 A, 2), Popcorn (3 A, 5), Arcade (4 A, 3)
-import json
 import test_tabs { BrowserTab, css, open_tab, role, wait }
-import ./game { Game }
-import ./lineup { Lineup }
 import ./nights { Night }
-import ./old_week { OldWeek, read_old_week }
-import ./progress { Progress }
-import ./save_keys { Key }
-import ./snapshot { Snapshot, Week }
 
 // With no sound to make, a test can stay in the simulated browser, which is much quicker.
 pub fn open_muted(browser: Str = "tab") -> BrowserTab {
@@ -30,44 +23,6 @@ pub fn switched_on(tab: BrowserTab) -> List<Text> { tab.texts(css(".stall:not(.i
 
 // The night and the market's number, as in "Monday Market 1".
 pub fn market_shown(tab: BrowserTab) -> Text { tab.texts(css(".tonight"))[0] }
-
-pub fn key_of(night: Night) -> Text { "night-market.week.{night.name}" }
-
-pub fn load(tab: BrowserTab, saved: Progress) {
-  tab.store(:local, key_of(saved.night), json.encode(saved))
-  tab.store(:session, "night-market.tab", json.encode(saved.night))
-  tab.reload()
-}
-
-// Puts the page in a game of a night's first market.
-pub fn load_game(tab: BrowserTab, night: Night, game: Game) {
-  load(tab, Progress { night }.updated(game, Lineup {}))
-}
-
-// All that the browser keeps for the page.
-pub fn storage_of(tab: BrowserTab) -> Map<Text, Text> {
-  Map.of(tab.stored_keys(:local), key => (key, tab.stored(:local, key) else panic("it's listed")))
-}
-
-// What a new tab would find.
-pub fn snapshot_of(tab: BrowserTab) -> Snapshot {
-  stored = storage_of(tab)
-  keys = Key.every_one().filter(key => stored.has(key.name()))
-  old_week = stored.get("night-market.week").map(text => read_old_week(text)) else OldWeek {}
-  Snapshot { old_week, texts: Map.of(keys, key => (key, stored[key.name()])) }
-}
-
-pub fn saved_week(tab: BrowserTab) -> Week { snapshot_of(tab).week() }
-
-// Leaves the browser with just this in its storage.
-pub fn set_storage(tab: BrowserTab, wanted: Map<Text, Text>, is_heard: Bool = true) {
-  found = storage_of(tab)
-  for key in found.keys() + wanted.keys() {
-    if found.get(key) != wanted.get(key) {
-      tab.store(:local, key, wanted.get(key), is_heard: is_heard)
-    }
-  }
-}
 
 // Returns the answer.
 pub fn check_drawing(tab: BrowserTab) -> Text {

@@ -3,8 +3,9 @@ import random
 import test_tabs { BrowserTab, css, open_blank_tab }
 import ./lineup { Lineup }
 import ./nights { deal }
-import ./player { load, plug_of }
+import ./player { plug_of }
 import ./progress { Move, Progress }
+import ./stored { load }
 import ./wiring { Outlet, Wiring }
 
 with test_tabs

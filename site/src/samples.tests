@@ -51,6 +51,9 @@ pub fn after_trials(night: Night, lineups: [u8], number: Int = 1) -> Game {
   game
 }
 
+// These prove the real wiring of Monday's first market, and leave five spares.
+pub const monday_trials: List<u8> = [15, 10, 12, 7]
+
 // These leave Saturday's first market one trial from being proved.
 pub const saturday_trials: List<u8> = [
   78, 140, 166, 179, 86, 108, 135, 148, 170, 77, 116, 139, 85, 107, 169, 102, 115, 71, 24, 37, 192,

@@ -1,14 +1,15 @@
 // What the page writes to the browser's storage.
 import test_tabs
-import ./player { key_of, load_game, open_muted, open_with, storage_of }
-import ./samples { after_trials }
+import ./player { open_muted, open_with }
+import ./samples { after_trials, monday_trials }
+import ./stored { key_of, load_game, storage_of }
 
 with test_tabs
 
 // Players' saves already have these names and texts, so they're spelled out here.
 test "a win over a damaged save writes its game, its prizes and the damage that's been told of" {
   tab = open_muted()
-  load_game(tab, :monday, after_trials(:monday, [15, 10, 12, 7]))
+  load_game(tab, :monday, after_trials(:monday, monday_trials))
   tab.store(:local, key_of(:friday), "[")
   open_with(tab, ["Ices", "Popcorn"])
   game = `{"night":"monday","number":1,"moves":[`

@@ -1,10 +1,10 @@
 // Winning the electrician's seal on the page, and keeping it.
 import test_tabs { BrowserTab, css, wait }
 import ./player {
-  check_drawing, draw_monday, key_of, load_game, market_shown, move_plug, open_muted, open_with,
-  set_fuse, try_out,
+  check_drawing, draw_monday, market_shown, move_plug, open_muted, open_with, set_fuse, try_out,
 }
-import ./samples { after_trials }
+import ./samples { after_trials, monday_trials }
+import ./stored { key_of, load_game }
 
 with test_tabs
 
@@ -28,16 +28,15 @@ pub fn listed(tab: BrowserTab, night: Str) -> Text {
   label.replace("{night}, ", "")
 }
 
-// Four trials prove the real wiring, and leave five spares.
 fn proved_monday() -> BrowserTab {
   tab = open_muted()
-  load_game(tab, :monday, after_trials(:monday, [15, 10, 12, 7]))
+  load_game(tab, :monday, after_trials(:monday, monday_trials))
   tab
 }
 
 test "a lucky guess wins three lanterns, and no seal" {
   tab = open_muted()
-  load_game(tab, :monday, after_trials(:monday, [15, 10, 12]))
+  load_game(tab, :monday, after_trials(:monday, monday_trials[..3]))
   open_with(tab, ["Ices", "Popcorn"])
   expect outcome(tab)
     == "A perfect night! 3 of 3 lanterns. Not proved by your notebook, so there's no seal."

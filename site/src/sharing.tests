@@ -4,14 +4,13 @@ import test_tabs { BrowserTab, css, open_blank_tab, wait }
 import url
 import ./nights { Night }
 import ./old_week { OldWeek }
-import ./player {
-  ask_to_deal, draw_monday, market_shown, open_muted, open_with, saved_week, snapshot_of, try_out,
-}
+import ./player { ask_to_deal, draw_monday, market_shown, open_muted, open_with, try_out }
 import ./progress { Progress }
 import ./reach { expect_inside, open_both_ways }
-import ./samples { after_trials, played }
+import ./samples { after_trials, monday_trials, played }
 import ./seal { listed }
 import ./seals { SavedSeal }
+import ./stored { saved_week, snapshot_of }
 
 with test_tabs
 
@@ -225,7 +224,7 @@ test "after a yes, a link has changed only its own night, which keeps its score 
 }
 
 test "a link keeps the seal of a market that was opened before there were seals" {
-  var game = after_trials(:monday, [15, 10, 12, 7])
+  var game = after_trials(:monday, monday_trials)
   game.open(game.market.busiest())
   unsealed = Progress {
     ..Progress { night: :monday }.updated(game, game.market.busiest()),

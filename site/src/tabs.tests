@@ -2,15 +2,14 @@
 //
 // A browser gives each tab a copy of the storage, and passes their writes on later. So each of
 // these tabs has a browser to itself, until `exchange` hands it the other's writes.
-import json
 import test_tabs { BrowserTab, css, open_blank_tab }
 import ./lineup { Lineup }
 import ./nights { Night }
-import ./old_week { OldWeek }
-import ./player { Deed, choose_night, market_shown, open_muted, perform, set_storage, storage_of }
+import ./player { Deed, choose_night, market_shown, open_muted, perform }
 import ./progress { Progress }
-import ./samples { after_trials, played }
+import ./samples { after_trials, monday_trials, played }
 import ./seal { listed }
+import ./stored { as_old_week, set_storage, storage_of, store_old_week }
 
 with test_tabs
 
@@ -39,11 +38,11 @@ fn exchange(start: Map<Text, Text>, tabs: [BrowserTab]) -> Map<Text, Text> {
 // Opening Monday as it stands wins three lanterns and a seal of 5. Every night is under way.
 fn busy_storage(is_damaged: Bool) -> Map<Text, Text> {
   monday =
-    Progress { night: :monday }.updated(after_trials(:monday, [15, 10, 12, 7]), Lineup { bits: 6 })
+    Progress { night: :monday }.updated(after_trials(:monday, monday_trials), Lineup { bits: 6 })
   others = Night.all[1..].map(night => Progress { ..played(night), switches: Lineup.first(2) })
-  week = json.encode(OldWeek { nights: [monday] + others })
+  week = as_old_week([monday] + others)
   tab = open_muted()
-  tab.store(:local, "night-market.week", if is_damaged { week[..week.size - 9] } else { week })
+  store_old_week(tab, if is_damaged { week[..week.size - 9] } else { week })
   storage_of(tab)
 }
 
