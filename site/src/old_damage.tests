@@ -1,9 +1,9 @@
 // What the page does with an earlier version's save that's damaged.
 import json
-import test_tabs { BrowserTab, css, wait }
+import test_tabs { BrowserTab, css, open_tab, wait }
 import ./harms { Harm, friday_notice, has_notice }
 import ./nights { Night }
-import ./player { ask_to_deal, open_muted }
+import ./player { ask_to_deal, open_muted, try_out }
 import ./samples { played }
 import ./seal { listed }
 import ./stored {
@@ -156,4 +156,13 @@ test "a damaged game of today doesn't go back to the old week's, whose prizes st
   tab.click("Ices")
   expect not has_notice(tab)
   expect listed(tab, "Monday") == "3 of 3 lanterns" and listed(tab, "Friday") == "2 of 3 lanterns"
+}
+
+test "the page plays on from a damaged old week, even if nothing can be saved" {
+  tab = open_tab("/")
+  store_old_week(tab, each("[", `{"nights":[{"night":"monday","switches":{"bits":255}}]}`))
+  tab.reload()
+  tab.set_storage_full(each(false, true))
+  try_out(tab, ["Ices"])
+  expect tab.texts(css(".headline")) == ["Everything held at 6 A."]
 }

@@ -1,8 +1,8 @@
-// What the page writes to the browser's storage.
-import test_tabs
-import ./player { open_muted, open_with }
+// What the page writes to the browser's storage, and what it does if the browser refuses.
+import test_tabs { css, open_tab }
+import ./player { choose_night, open_muted, open_with, perform, try_out }
 import ./samples { after_trials, monday_trials }
-import ./stored { key_of, load_game, storage_of }
+import ./stored { key_of, load_game, set_storage, storage_of }
 
 with test_tabs
 
@@ -28,4 +28,55 @@ test "a win over a damaged save writes its game, its prizes and the damage that'
     "night-market.week.monday.seal.5 = won",
     "night-market.week.unread = [",
   ]
+}
+
+test "a tab whose saves have begun to fail isn't taken for one that's behind" {
+  tab = open_muted()
+  tab.click("Power on")
+  tab.set_storage_full(true)
+  try_out(tab, ["Ices"])
+  try_out(tab, ["Noodles"])
+  expect tab.texts(css(".amps")) == ["2", "6", "8"]
+  perform(tab, :deal)
+  tab.set_storage_full(false)
+  try_out(tab, ["Noodles"])
+  tab.reload()
+  expect tab.texts(css(".amps")) == ["3"]
+}
+
+test "a notice says that saves are failing, until any night's move has saved them all" {
+  tab = open_muted()
+  warning = "Your changes couldn't be saved on this device."
+  tab.set_storage_full(true)
+  tab.click("Power on")
+  choose_night(tab, :tuesday)
+  expect tab.is_visible(warning)
+  tab.set_storage_full(false)
+  tab.click("Arcade")
+  expect not tab.is_visible(warning)
+  tab.reload()
+  choose_night(tab, :monday)
+  expect tab.texts(css(".amps")) == ["8"]
+}
+
+test "a move that couldn't be saved gives way to another tab's later one in that night" {
+  (tab, other) = (open_muted(), open_muted(browser: "elsewhere"))
+  tab.set_storage_full(true)
+  tab.click("Power on")
+  choose_night(tab, :tuesday)
+  tab.set_storage_full(false)
+  try_out(other, ["Ices"])
+  set_storage(tab, storage_of(other), is_heard: each(true, false))
+  tab.click("Arcade")
+  choose_night(tab, :monday)
+  expect tab.texts(css(".amps")) == ["6"]
+}
+
+test "the page plays on when what's saved is damaged, or nothing can be saved" {
+  tab = open_tab("/")
+  tab.store(:local, key_of(:monday), each("[", `{"night":"monday","switches":{"bits":255}}`))
+  tab.reload()
+  tab.set_storage_full(each(false, true))
+  try_out(tab, ["Ices"])
+  expect tab.texts(css(".headline")) == ["Everything held at 6 A."]
 }

@@ -15,8 +15,10 @@ pub const unread_key = "night-market.week.unread"
 
 pub fn key_of(night: Night) -> Text { "night-market.week.{night.name}" }
 
-pub fn store_nights(tab: BrowserTab, nights: [Progress]) {
-  for saved in nights { tab.store(:local, key_of(saved.night), json.encode(saved)) }
+pub fn store_nights(tab: BrowserTab, nights: [Progress], is_heard: Bool = true) {
+  for saved in nights {
+    tab.store(:local, key_of(saved.night), json.encode(saved), is_heard: is_heard)
+  }
 }
 
 // A new tab opens in this night, and so does one that hasn't yet played or chosen any.
