@@ -1,4 +1,5 @@
-"""A saved night that the scripts share."""
+"""A saved night that the scripts share, and the two ways to store one."""
+import json
 
 # Four trials and a drawing that they prove, with Ices and Popcorn switched on.
 PROVED_MONDAY = {
@@ -11,3 +12,12 @@ PROVED_MONDAY = {
     },
     "switches": {"bits": 6},
 }
+
+
+def store_night(tab, saved):
+    tab.run(f"localStorage.setItem('night-market.week.{saved['night']}', {json.dumps(saved)!r})")
+
+
+def store_in_old_week(tab, saved):
+    """As an earlier version would have saved it."""
+    tab.run(f"localStorage.setItem('night-market.week', {json.dumps({'nights': [saved]})!r})")

@@ -1,11 +1,10 @@
 #!/usr/bin/env -S python3 -B
 """Nothing on the page waits for the connection, once it has loaded."""
-import json
 import threading
 import time
 
 from chromium import Chromium, Files, eventually, expect, serve
-from samples import PROVED_MONDAY
+from samples import PROVED_MONDAY, store_in_old_week
 
 SUGGESTION = "Not proved yet. Try Noodles, Ices, Popcorn and Arcade."
 
@@ -52,9 +51,8 @@ def check_answers_after_one_that_was_dropped(tab):
 
 
 def a_seal_from_before_there_were_any_is_listed(tab):
-    week = json.dumps({"nights": [{**PROVED_MONDAY, "opened_with": {"bits": 6}, "best": 3}]})
     tab.go_to("Friday")
-    tab.run(f"localStorage.setItem('night-market.week', {week!r})")
+    store_in_old_week(tab, {**PROVED_MONDAY, "opened_with": {"bits": 6}, "best": 3})
     tab.reload()
     eventually(lambda: tab.listed("Monday"), "Monday, 3 of 3 lanterns, seal of 5", within=5)
 

@@ -1,10 +1,9 @@
 #!/usr/bin/env -S python3 -B
 """Tabs that save at the same moment. One that's loading hears of the others' saves late."""
-import json
 import time
 
 from chromium import Chromium, eventually, expect, serve
-from samples import PROVED_MONDAY
+from samples import PROVED_MONDAY, store_in_old_week, store_night
 
 NIGHTS = ["Monday", "Tuesday", "Wednesday", "Thursday", "Friday", "Saturday"]
 SATURDAY_12 = (
@@ -36,10 +35,9 @@ def links_opened_together_are_all_followed(site, new_tab, nights, gap):
     expect(tabs["Saturday"].street(), SATURDAY_12)
 
 
-def a_win_outlasts_a_loading_link(site, new_tab, gap):
+def a_win_outlasts_a_loading_link(site, new_tab, store, gap):
     first, second = new_tab().visit(site), new_tab()
-    week = json.dumps({"nights": [PROVED_MONDAY]})
-    first.run(f"localStorage.setItem('night-market.week', {week!r})")
+    store(first, PROVED_MONDAY)
     first.reload()
     first.press("button", "Open the market")
     second.start_loading(link(site, "Saturday"))
@@ -61,6 +59,7 @@ with serve() as site, Chromium() as chromium:
         with chromium.fresh() as new_tab:
             links_opened_together_are_all_followed(site, new_tab, nights, gap)
 
-    for gap in [0.05, 0.1, 0.15]:
-        with chromium.fresh() as new_tab:
-            a_win_outlasts_a_loading_link(site, new_tab, gap)
+    for store in [store_night, store_in_old_week]:
+        for gap in [0.05, 0.1, 0.15]:
+            with chromium.fresh() as new_tab:
+                a_win_outlasts_a_loading_link(site, new_tab, store, gap)

@@ -1,8 +1,9 @@
-// Ways to damage a saved night, and the notice of it, for tests of today's keys and of the old week.
+// Ways to damage a saved night, and the notice of it, for tests of today's keys and of the old
+// week.
 import test_tabs { BrowserTab }
 
 // Each way to spoil a night's text, and whether that leaves its name to be read.
-pub table Harm     | sound: Str             | spoiled: Str            | leaves_name: Bool {
+pub table Harm | sound: Str             | spoiled: Str            | leaves_name: Bool {
   wrong_type   | `"is_tip":false`       | `"is_tip":"x"`          | true
   out_of_range | `"main_rating":20`     | `"main_rating":0`       | true
   cord_loop    | `"source":"generator"` | `"source":"a"`          | true

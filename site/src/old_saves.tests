@@ -1,9 +1,12 @@
 // What the page does with a week that an earlier version saved, or is still saving in another tab.
 // old_damage.tests has those that are damaged, and late_seals.tests those from before seals.
-import test_tabs { css, open_tab }
-import ./player { choose_night, market_shown, open_muted, open_with }
+import test_tabs { BrowserTab, css, open_tab }
+import ./nights { Night }
+import ./player { choose_night, expect_at, market_shown, open_muted, open_with, switched_on }
+import ./progress { Progress }
+import ./samples { played }
 import ./seal { listed }
-import ./stored { store_last_night, store_old_week }
+import ./stored { as_old_week, saved_week, snapshot_of, store_last_night, store_old_week }
 
 with test_tabs
 
@@ -106,4 +109,51 @@ test "an old week's score that nobody could win isn't shown, and doesn't hide a 
   open_with(tab, ["Ices"])
   tab.click("Monday: choose a night")
   expect tab.is_visible("Monday, 1 of 3 lanterns")
+}
+
+// Every night is under way, and has a best score and a seal.
+fn busy_old_week(last_night: Night) -> BrowserTab {
+  tab = open_muted()
+  store_old_week(tab, as_old_week(Night.all.map(played)))
+  store_last_night(tab, last_night)
+  tab
+}
+
+test "a link to an old week's game, or one to another market that gets no yes, changes nothing" {
+  tab = busy_old_week(each(Night.monday, Night.wednesday))
+  before = snapshot_of(tab)
+  tab.visit("/?night=wednesday&market=1")
+  expect tab.count(css("dialog")) == 0
+
+  tab.visit("/?night=wednesday&market=12")
+  expect tab.is_visible("Leave it")
+  match each("cancel", "escape", "reload") {
+    "cancel" => tab.click("Cancel")
+    "escape" => tab.press("escape")
+    else => tab.reload()
+  }
+
+  expect tab.count(css("dialog")) == 0 and snapshot_of(tab) == before
+  expect_at(tab, "Wednesday Market 1", 1, 9)
+}
+
+test "after a yes, a link has changed only its own night of an old week, which keeps its prizes" {
+  tab = busy_old_week(:monday)
+  linked = Night.all[each(0..Night.all.size)]
+  tab.visit("/?night={linked.name}&market=12")
+  tab.click("Leave it")
+  expect_at(tab, "{linked.label} Market 12", 0, linked.spares)
+  for night in Night.all {
+    was = played(night)
+    afresh = Progress { night, number: 12, seal: was.seal, best: was.best }
+    expect saved_week(tab).progress(night) == if night == linked { afresh } else { was }
+  }
+}
+
+test "an old week's night that has only its market's number starts there" {
+  tab = open_muted()
+  store_old_week(tab, `{"nights":[{"night":"monday","number":3639}]}`)
+  tab.reload()
+  expect_at(tab, "Monday Market 3639", 0, 7)
+  expect switched_on(tab) == [] and tab.count(css(".box")) == 1
 }

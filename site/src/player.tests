@@ -90,3 +90,17 @@ pub fn perform(tab: BrowserTab, deed: Deed) {
     }
   }
 }
+
+// The score, and what the results say of the seal.
+pub fn outcome(tab: BrowserTab) -> Text { tab.texts(css(".score, .proof > :last-child")).join(" ") }
+
+// The outcome of a night that wins the seal.
+pub fn sealed(spares: Int) -> Text {
+  "A perfect night! 3 of 3 lanterns. Proved! You win the electrician's seal, with {spares} spares left."
+}
+
+// The page is at this market, with this many trials and spares, and has a plain address.
+pub fn expect_at(tab: BrowserTab, market: Str, trials: Int, spares: Int) {
+  expect market_shown(tab) == market and tab.count(css(".amps")) == trials
+  expect tab.texts(css(".spares-left")) == ["{spares} spare fuses"] and tab.address() == "/"
+}

@@ -1,4 +1,4 @@
-// Two tabs that act at the same moment, whatever keys the page saves under.
+// Two tabs that act at the same moment.
 //
 // A browser gives each tab a copy of the storage, and passes their writes on later. So each of
 // these tabs has a browser to itself, until `exchange` hands it the other's writes.
@@ -7,9 +7,9 @@ import ./lineup { Lineup }
 import ./nights { Night }
 import ./player { Deed, choose_night, open_muted, perform }
 import ./progress { Progress }
-import ./samples { after_trials, monday_trials, played }
+import ./samples { played, proved_monday }
 import ./seal { listed }
-import ./stored { as_old_week, set_storage, storage_of, store_old_week }
+import ./stored { as_old_week, key_of, set_storage, storage_of, store_nights, store_old_week }
 
 with test_tabs
 
@@ -35,14 +35,19 @@ fn exchange(start: Map<Text, Text>, tabs: [BrowserTab]) -> Map<Text, Text> {
   merged
 }
 
-// Opening Monday as it stands wins three lanterns and a seal of 5. Every night is under way.
+// Every night is under way, and Monday is ready to win a seal of 5.
+fn busy_nights() -> List<Progress> {
+  [proved_monday()] + Night.all[1..].map(it => Progress { ..played(it), switches: Lineup.first(2) })
+}
+
+// The damage is to Saturday.
 fn busy_storage(is_damaged: Bool) -> Map<Text, Text> {
-  monday =
-    Progress { night: :monday }.updated(after_trials(:monday, monday_trials), Lineup { bits: 6 })
-  others = Night.all[1..].map(night => Progress { ..played(night), switches: Lineup.first(2) })
-  week = as_old_week([monday] + others)
   tab = open_muted()
-  store_old_week(tab, if is_damaged { week[..week.size - 9] } else { week })
+  store_nights(tab, busy_nights())
+  if is_damaged {
+    tab.store(:local, key_of(:saturday), `{"night":"saturday","mo`)
+  }
+
   storage_of(tab)
 }
 
@@ -61,8 +66,11 @@ fn game_shown(tab: BrowserTab) -> List<Text> {
 
 test "whatever two tabs do to different nights at once, neither undoes the other or a third" {
   set_time_limit(240s)
+  race_in_two_nights(busy_storage(is_damaged: each(false, true)))
+}
+
+fn race_in_two_nights(start: Map<Text, Text>) {
   turn = each(0..acts)
-  start = busy_storage(is_damaged: each(false, true))
   nights = [Night.monday, Night.tuesday]
   tabs = nights.map(night => open_copy(start, night.name))
   choose_night(tabs[1], :tuesday)
@@ -86,7 +94,10 @@ test "whatever two tabs do to different nights at once, neither undoes the other
 
 test "whatever a tab does to a night as another wins it, both show one game and the win is kept" {
   set_time_limit(240s)
-  start = busy_storage(is_damaged: false)
+  race_with_a_win(busy_storage(is_damaged: false))
+}
+
+fn race_with_a_win(start: Map<Text, Text>) {
   (winner, other) = (open_copy(start, "winner"), open_copy(start, "other"))
   perform(winner, :open)
 
@@ -103,7 +114,10 @@ test "whatever a tab does to a night as another wins it, both show one game and 
 }
 
 test "two links that load together over a damaged save don't take away each other's notice" {
-  start = busy_storage(is_damaged: true)
+  race_two_links(busy_storage(is_damaged: true))
+}
+
+fn race_two_links(start: Map<Text, Text>) {
   tabs = [open_copy(start, "first"), open_copy(start, "second")]
   act(tabs[0], :monday, Deed.all.size)
   act(tabs[1], :tuesday, Deed.all.size)
@@ -111,4 +125,25 @@ test "two links that load together over a damaged save don't take away each othe
   for tab in tabs {
     expect tab.is_visible("Part of the save couldn't be read. Saturday starts afresh.")
   }
+}
+
+// The same races, as the first moves after an earlier version's save. The damage is to Saturday.
+fn busy_old_storage(is_damaged: Bool) -> Map<Text, Text> {
+  (tab, week) = (open_muted(), as_old_week(busy_nights()))
+  store_old_week(tab, if is_damaged { week[..week.size - 9] } else { week })
+  storage_of(tab)
+}
+
+test "from an old week too, tabs in different nights undo nothing" {
+  set_time_limit(240s)
+  race_in_two_nights(busy_old_storage(is_damaged: each(false, true)))
+}
+
+test "from an old week too, a win outlasts whatever another tab does to its night" {
+  set_time_limit(240s)
+  race_with_a_win(busy_old_storage(is_damaged: false))
+}
+
+test "from a damaged old week too, two links don't take away each other's notice" {
+  race_two_links(busy_old_storage(is_damaged: true))
 }

@@ -54,6 +54,11 @@ pub fn after_trials(night: Night, lineups: [u8], number: Int = 1) -> Game {
 // These prove the real wiring of Monday's first market, and leave five spares.
 pub const monday_trials: List<u8> = [15, 10, 12, 7]
 
+// Opening this as it stands, with Ices and Popcorn, wins three lanterns and a seal of 5.
+pub fn proved_monday() -> Progress {
+  Progress { night: :monday }.updated(after_trials(:monday, monday_trials), Lineup.of([1, 2]))
+}
+
 // These leave Saturday's first market one trial from being proved.
 pub const saturday_trials: List<u8> = [
   78, 140, 166, 179, 86, 108, 135, 148, 170, 77, 116, 139, 85, 107, 169, 102, 115, 71, 24, 37, 192,

@@ -1,18 +1,16 @@
 // Winning the electrician's seal on the page, and keeping it.
-import test_tabs { BrowserTab, css, wait }
+import json
+import test_tabs { BrowserTab, css }
 import ./player {
-  check_drawing, draw_monday, market_shown, move_plug, open_muted, open_with, set_fuse, try_out,
+  check_drawing, draw_monday, market_shown, move_plug, open_muted, open_with, outcome, sealed,
+  set_fuse, try_out,
 }
-import ./samples { after_trials, monday_trials }
-import ./stored { key_of, load_game }
+import ./progress { Progress }
+import ./samples { after_trials, monday_trials, proved_monday }
+import ./seals { SavedSeal }
+import ./stored { key_of, load, load_game }
 
 with test_tabs
-
-fn outcome(tab: BrowserTab) -> Text { tab.texts(css(".score, .proof > :last-child")).join(" ") }
-
-fn sealed(spares: Int) -> Text {
-  "A perfect night! 3 of 3 lanterns. Proved! You win the electrician's seal, with {spares} spares left."
-}
 
 // What the list of nights says of one. Its picture of the seal has to agree.
 pub fn listed(tab: BrowserTab, night: Str) -> Text {
@@ -28,7 +26,7 @@ pub fn listed(tab: BrowserTab, night: Str) -> Text {
   label.replace("{night}, ", "")
 }
 
-fn proved_monday() -> BrowserTab {
+fn open_proved_monday() -> BrowserTab {
   tab = open_muted()
   load_game(tab, :monday, after_trials(:monday, monday_trials))
   tab
@@ -44,7 +42,7 @@ test "a lucky guess wins three lanterns, and no seal" {
 }
 
 test "a proved drawing wins no seal with two lanterns" {
-  tab = proved_monday()
+  tab = open_proved_monday()
   open_with(tab, ["Ices"])
   expect outcome(tab)
     == "A good night. 2 of 3 lanterns. Proved, but the seal takes three lanterns too."
@@ -52,7 +50,7 @@ test "a proved drawing wins no seal with two lanterns" {
 }
 
 test "a proved drawing with three lanterns wins the seal, even with another rating than the real one" {
-  tab = proved_monday()
+  tab = open_proved_monday()
   set_fuse(tab, "Cord A", "8")
   open_with(tab, ["Ices", "Popcorn"])
   expect outcome(tab) == sealed(5) and tab.count(css(".proof .seal", text: "5")) == 1
@@ -163,11 +161,10 @@ test "Tuesday is proved without finding its second cord's rating, and wins a sea
   expect listed(tab, "Tuesday") == "3 of 3 lanterns, seal of 0"
 }
 
-const week_key = "night-market.week"
 const seal_of_5 = "3 of 3 lanterns, seal of 5"
 
 test "a seal outlasts a reload, a worse market and damage to another night, in both tabs" {
-  (tab, other) = (proved_monday(), open_muted())
+  (tab, other) = (open_proved_monday(), open_muted())
   expect listed(other, "Monday") == "0 of 3 lanterns"
   open_with(tab, ["Ices", "Popcorn"])
   tab.reload()
@@ -181,43 +178,10 @@ test "a seal outlasts a reload, a worse market and damage to another night, in b
   expect listed(other, "Monday") == seal_of_5 and listed(other, "Friday") == "0 of 3 lanterns"
 }
 
-// Monday's four trials and its real wiring, as the page saved them before there were seals.
-const old_monday = `{"night":"monday","number":1,"moves":[`
-  + `{"lineup":{"bits":15},"is_tip":false},{"lineup":{"bits":10},"is_tip":false},`
-  + `{"lineup":{"bits":12},"is_tip":false},{"lineup":{"bits":7},"is_tip":false}],`
-  + `"drawing":{"main_rating":10,"cords":[["a",{"source":"generator","rating":7}]],`
-  + `"sockets":["a","generator","a","a"]},"switches":{"bits":6},`
-
-fn open_saved(monday: Str, night: Str = "monday") -> BrowserTab {
-  tab = open_muted()
-  tab.store(:local, week_key, `{"nights":[` + monday + `]}`)
-  tab.store(:local, "night-market.night", "\"{night}\"")
-  tab.reload()
-  wait(1s)
-  tab
-}
-
-test "a market that was opened before there were seals has its seal, and keeps it" {
-  tab = open_saved(old_monday + `"opened_with":{"bits":6},"best":3}`)
-  expect outcome(tab) == sealed(5) and listed(tab, "Monday") == seal_of_5
-  tab.click("Another Monday")
-  tab.reload()
-  expect listed(tab, "Monday") == seal_of_5
-}
-
-test "such a seal is listed without a visit to its night, and none is if it wasn't proved" {
-  is_proved = each(true, false)
-  trials = if is_proved { old_monday } else { old_monday.replace(`"bits":7`, `"bits":1`) }
-  tab = open_saved(trials + `"opened_with":{"bits":6},"best":3}`, night: "friday")
-  for _ in 0..2 {
-    expect listed(tab, "Monday") == if is_proved { seal_of_5 } else { "3 of 3 lanterns" }
-    tab.press("1")
-  }
-}
-
 test "a night keeps the higher of two seals" {
   (saved, kept) = each((0, 5), (4, 5), (6, 6), (7, 7))
-  tab = open_saved(old_monday + `"seal":` + "{saved}" + `,"best":3}`)
+  tab = open_muted()
+  load(tab, Progress { ..proved_monday(), seal: SavedSeal { spares: saved }, best: 3 })
   expect listed(tab, "Monday") == "3 of 3 lanterns, seal of {saved}"
   open_with(tab, ["Ices", "Popcorn"])
   expect outcome(tab) == sealed(5)
@@ -227,7 +191,10 @@ test "a night keeps the higher of two seals" {
 
 test "a saved seal that nobody could win counts as none, and costs the night nothing" {
   seal = each("8", "-1", "2.5", "1e99", `"x"`, "[]", "null")
-  tab = open_saved(old_monday + `"seal":` + seal + `,"best":2}`)
+  sound = json.encode(Progress { ..proved_monday(), seal: SavedSeal { spares: 7 }, best: 2 })
+  tab = open_muted()
+  tab.store(:local, key_of(:monday), sound.replace(`"seal":7`, `"seal":` + seal))
+  tab.reload()
   expect listed(tab, "Monday") == "2 of 3 lanterns" and tab.count(css(".amps")) == 4
   open_with(tab, ["Ices", "Popcorn"])
   expect listed(tab, "Monday") == seal_of_5

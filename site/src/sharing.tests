@@ -1,20 +1,18 @@
 // Following and copying links on the page.
-import json
 import test_tabs { BrowserTab, css, open_blank_tab, wait }
 import url
 import ./nights { Night }
-import ./old_week { OldWeek }
-import ./player { ask_to_deal, draw_monday, market_shown, open_muted, open_with, try_out }
+import ./player {
+  ask_to_deal, draw_monday, expect_at, market_shown, open_muted, open_with, try_out,
+}
 import ./progress { Progress }
 import ./reach { expect_inside, open_both_ways }
-import ./samples { after_trials, monday_trials, played }
+import ./samples { played }
 import ./seal { listed }
-import ./seals { SavedSeal }
-import ./stored { saved_week, snapshot_of }
+import ./stored { saved_week, snapshot_of, store_last_night, store_nights }
 
 with test_tabs
 
-const week_key = "night-market.week"
 const no_market = "That link names no market."
 const wednesday_12 = "Popcorn 5 A, Grill 8 A, Noodles 7 A, Goldfish 6 A, Boba 2 A, Arcade 3 A"
 
@@ -28,11 +26,6 @@ fn follow(address: Str, browser: Str = "tab") -> BrowserTab {
 
 fn street(tab: BrowserTab) -> Text {
   tab.texts(css(".stall :is(.name, .draw)")).chunks(2).map(stall => stall.join(" ")).join(", ")
-}
-
-fn expect_at(tab: BrowserTab, market: Str, trials: Int, spares: Int) {
-  expect market_shown(tab) == market and tab.count(css(".amps")) == trials
-  expect tab.texts(css(".spares-left")) == ["{spares} spare fuses"] and tab.address() == "/"
 }
 
 fn try_all(tab: BrowserTab) {
@@ -178,8 +171,8 @@ test "a market that was left can be played again, and wins lanterns and a seal" 
 // Every night is under way, and has a best score and a seal.
 fn busy_week(last_night: Night) -> BrowserTab {
   tab = open_muted()
-  tab.store(:local, week_key, json.encode(OldWeek { nights: Night.all.map(played) }))
-  tab.store(:local, "night-market.night", json.encode(last_night))
+  store_nights(tab, Night.all.map(played))
+  store_last_night(tab, last_night)
   tab
 }
 
@@ -221,21 +214,6 @@ test "after a yes, a link has changed only its own night, which keeps its score 
     afresh = Progress { night, number: 12, seal: was.seal, best: was.best }
     expect saved_week(tab).progress(night) == if night == linked { afresh } else { was }
   }
-}
-
-test "a link keeps the seal of a market that was opened before there were seals" {
-  var game = after_trials(:monday, monday_trials)
-  game.open(game.market.busiest())
-  unsealed = Progress {
-    ..Progress { night: :monday }.updated(game, game.market.busiest()),
-    seal: SavedSeal {},
-  }
-
-  tab = follow("/?night=friday&market=1")
-  tab.store(:local, week_key, json.encode(OldWeek { nights: [unsealed] }))
-  tab.visit("/?night=monday&market=7")
-  expect_at(tab, "Monday Market 7", 0, 7)
-  expect listed(tab, "Monday") == "3 of 3 lanterns, seal of 5"
 }
 
 test "another tab follows a link in its own night, and isn't moved by one to another" {

@@ -1,5 +1,7 @@
 import test_tabs { BrowserTab, css, open_tab }
 import ./player { move_plug, pick, try_out }
+import ./progress { Progress }
+import ./stored { load }
 
 with test_tabs
 
@@ -21,14 +23,9 @@ test "a lineup gives nothing away until the power is on" {
 }
 
 // A drawing needs a cord before the page says what it predicts.
-fn open_monday(number: Int) -> BrowserTab {
+fn open_monday(number: u32) -> BrowserTab {
   tab = open_tab("/", browser: "market {number}")
-  tab.store(
-    :local,
-    "night-market.week",
-    `{"nights":[{"night":"monday","number":` + "{number}" + `}]}`,
-  )
-  tab.reload()
+  load(tab, Progress { night: :monday, number })
   tab.click("Add a cord")
   move_plug(tab, "Ices", "Cord A")
   tab
