@@ -1,42 +1,33 @@
 // What a small laptop has in view at once.
 import test_tabs { BrowserTab, css }
-import ./lineup { Lineup }
 import ./nights { Night, deal }
 import ./player { check_drawing, move_plug, open_with, perform, plug_of }
-import ./progress { Move, Progress }
-import ./reach { expect_inside, expect_uncovered, open_both_ways, tangle }
-import ./samples { after_trials, longest_answer }
+import ./progress { Progress }
+import ./samples { after_trials, longest_answer, with_all_tried }
+import ./screens { Screen, expect_in_view, expect_inside, expect_uncovered, open_both_ways }
 import ./stored { load, load_game }
+import ./trees { tangle }
 
 with test_tabs
 
-const width = 1366
-const height = 680
-
-// There are this many parts, each is wholly in the window, and none lies over another.
-fn expect_in_view(tab: BrowserTab, parts: Str, count: Int) {
-  boxes = tab.bounding_boxes(css("{parts}, .toolbar"))
-  expect boxes.size == count + 1
-  for at, box in boxes {
-    expect box.x >= 0.0 and box.x + box.width <= F64(width)
-    expect box.y >= 0.0 and (box.y + box.height).round() <= F64(height)
-    for other in boxes[..at] { expect not box.overlaps(other) }
-  }
+// The toolbar sticks to the foot of the window, where it could cover these parts.
+fn expect_clear_of_toolbar(tab: BrowserTab, parts: Str, count: Int) {
+  expect_in_view(tab, :laptop, "{parts}, .toolbar", count + 1)
 }
 
 fn expect_drawing_in_view(tab: BrowserTab, stalls: Int, fuses: Int) {
-  expect_in_view(tab, ".lever, .stall, .box, .checker", 2 + stalls + fuses)
+  expect_clear_of_toolbar(tab, ".lever, .stall, .box, .checker", 2 + stalls + fuses)
 }
 
 // The results come first, and may have to be scrolled past.
 fn expect_wiring_in_view(tab: BrowserTab, stalls: Int, fuses: Int) {
   tab.scroll_by(css(".street"), 0, 1000)
-  expect_in_view(tab, ".stall, .box", stalls + fuses)
+  expect_clear_of_toolbar(tab, ".stall, .box", stalls + fuses)
 }
 
 test "Friday's chain of three cords is in view with the stalls, drawn and dug up" {
   set_time_limit(120s)
-  tab = open_both_ways(width, height)
+  tab = open_both_ways(:laptop)
   load(tab, Progress { night: :friday })
   for _ in 0..3 { tab.click("Add a cord") }
   move_plug(tab, "Cord B", "Cord A")
@@ -48,7 +39,7 @@ test "Friday's chain of three cords is in view with the stalls, drawn and dug up
 
 test "Saturday's real wiring is in view with the stalls, drawn and dug up" {
   set_time_limit(120s)
-  tab = open_both_ways(width, height)
+  tab = open_both_ways(:laptop)
   load(tab, Progress { night: :saturday, drawing: deal(:saturday, 1).wiring })
   expect_drawing_in_view(tab, 8, 5)
   open_with(tab, ["Ices"])
@@ -69,30 +60,22 @@ test "on any night, a drawing up to three cords deep is all in view, uncovered a
     that_deep[..depth].map(drawing => (Night.saturday, drawing))
   })
 
-  tab = open_both_ways(width, height)
+  tab = open_both_ways(:laptop)
   for (night, drawing) in drawings {
-    // A trial of every stall makes for long news, and shows the loads.
-    lineup = Lineup.first(night.stalls)
-    load(tab, Progress {
-      night,
-      drawing,
-      switches: lineup,
-      moves: [Move { lineup, is_tip: false }],
-    })
-
-    tab.resize(width, 1200)
+    load(tab, with_all_tried(night, drawing))
+    tab.resize(Screen.laptop.width, 1200)
     full_size = sizes(tab)
-    tab.resize(width, height)
+    tab.resize(Screen.laptop.width, Screen.laptop.height)
     expect sizes(tab) == full_size
     _ = check_drawing(tab)
     expect_drawing_in_view(tab, night.stalls, drawing.outlets().size)
-    expect_in_view(
+    expect_clear_of_toolbar(
       tab,
       ".title, .load, .range, .stepper",
       tab.count(css(".load")) + 3 * drawing.outlets().size,
     )
     expect_inside(tab, ".range", ".box")
-    expect_in_view(tab, ".name, .draw, .crowd, .rocker", 4 * night.stalls)
+    expect_clear_of_toolbar(tab, ".name, .draw, .crowd, .rocker", 4 * night.stalls)
     for cord, _ in drawing.cords {
       for target in [plug_of(cord.label), "Remove {cord.label}"] { expect_uncovered(tab, target) }
     }
@@ -105,7 +88,7 @@ test "on any night, a drawing up to three cords deep is all in view, uncovered a
 }
 
 test "the longest answer fits beside the generator" {
-  tab = open_both_ways(width, height)
+  tab = open_both_ways(:laptop)
   load_game(tab, :saturday, longest_answer())
   expect check_drawing(tab).ends_with("Ices, Arcade, Noodles, Karaoke and Goldfish.")
   expect_drawing_in_view(tab, 8, 1)
@@ -117,10 +100,10 @@ test "the seal adds no line to the results, on the night whose buttons are wides
   var game = after_trials(:wednesday, [])
   while game.check() is :in_doubt(lineup) { game.record(lineup) }
   game.open(game.market.busiest())
-  tab = open_both_ways(width, height)
+  tab = open_both_ways(:laptop)
   load_game(tab, :wednesday, game)
   expect tab.count(css(".proof .seal")) == 1
   expect tab.bounding_box(css(".results .top")).height
     == tab.bounding_box("Another Wednesday").height
-  expect_in_view(tab, ".score, .proof, .prize, .stall, .box", 2 + 3 + 6 + 3)
+  expect_clear_of_toolbar(tab, ".score, .proof, .prize, .stall, .box", 2 + 3 + 6 + 3)
 }

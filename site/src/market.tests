@@ -2,6 +2,7 @@ import random
 import ./model
 import ./samples { chain, street }
 import ./stalls { Trade }
+import ./trees { any_tree }
 import ./wiring { Outlet }
 
 fn sample() -> Market { Market { stalls: street, wiring: chain() } }
@@ -58,18 +59,10 @@ fn any_market(seed: u32) -> Market {
     crowd: u8(rng.between(1, 9)),
   })
 
-  var tree = Wiring(booths.size, rng.between(1, 25))
-  for cord in rng.sample(Outlet.all[1..], rng.between(0, 4)) {
-    sources = tree.outlets()
-    tree.add_cord(cord, rng.between(1, 15))
-    tree.plug_in(:cord(cord), sources[rng.below(sources.size)])
-  }
-
-  outlets = tree.outlets()
-  for place in 0..booths.size {
-    tree.plug_in(:stall(place), outlets[rng.below(outlets.size)])
-  }
-
+  cords = rng.sample(Outlet.all[1..], rng.between(0, 4))
+  var tree = any_tree(booths.size, cords, edit rng)
+  tree.set_rating(:generator, rng.between(1, 25))
+  for cord in cords { tree.set_rating(cord, rng.between(1, 15)) }
   Market { stalls: booths, wiring: tree }
 }
 

@@ -1,8 +1,10 @@
 import test_tabs { BoundingBox, BrowserTab, css, open_tab }
 import ./nights { Night }
-import ./player { ask_to_deal, draw_monday, market_shown, open_muted, open_with, set_fuse, try_out }
+import ./player {
+  ask_to_deal, draw_monday, market_shown, move_plug, open_muted, open_with, set_fuse, try_out,
+}
 import ./progress { Progress }
-import ./reach { expect_inside, open_both_ways }
+import ./screens { Screen, expect_in_view, expect_inside, open_both_ways, open_still }
 import ./stored { load }
 
 with test_tabs
@@ -74,23 +76,45 @@ test "the market's number is shown with its night, before and after the opening"
   expect market_shown(tab) == "Tuesday Market 1"
 }
 
+// The first market's, one that's a date, and the longest.
+const numbers: List<u32> = [1, 20270108, 4294967295]
+
 fn places(tab: BrowserTab) -> List<BoundingBox> {
   tab.bounding_boxes(css(".masthead, .masthead .icon, h1 .neon, .lever, .stall, .box, .checker"))
 }
 
-test "the longest number can be read whole on a laptop and a phone, and moves nothing else" {
+test "a long number can be read whole on a laptop and a phone, and moves nothing else" {
   set_time_limit(240s)
-  (width, height) = each((1366, 680), (360, 800))
-  tab = open_both_ways(width, height)
+  tab = open_both_ways(each(Screen.all))
   for night in Night.all {
-    load(tab, Progress { night })
-    before = places(tab)
-    load(tab, Progress { night, number: 4294967295 })
-    expect market_shown(tab) == "{night.label} Market 4294967295" and places(tab) == before
-    expect_inside(tab, "#market-number", ".nights")
-    expect tab.bounding_box(css("h1 .neon")).height < 2.0 * tab.bounding_box(css(".faulty")).height
-    expect not tab.bounding_boxes(css("h1 > *"))
-      .any(it => it.overlaps(tab.bounding_box(css(".nights"))))
-    expect not tab.overflows_horizontally(css("html, .masthead, h1, .nights, #market-number"))
+    layouts = numbers.map(number => {
+      load(tab, Progress { night, number })
+      expect market_shown(tab) == "{night.label} Market {number}"
+      expect_masthead_whole(tab)
+      places(tab)
+    })
+
+    expect layouts.all(layout => layout == layouts[0])
+  }
+}
+
+// The number fits its button, and no word of the title is split or covered.
+fn expect_masthead_whole(tab: BrowserTab) {
+  expect_inside(tab, "#market-number", ".nights")
+  expect tab.bounding_box(css("h1 .neon")).height < 2.0 * tab.bounding_box(css(".faulty")).height
+  expect not tab.bounding_boxes(css("h1 > *"))
+    .any(it => it.overlaps(tab.bounding_box(css(".nights"))))
+  expect not tab.overflows_horizontally(css("html, .masthead, h1, .nights, #market-number"))
+}
+
+test "on a touch phone, the toolbar stays in view under a chain of two cords, whatever the number" {
+  set_time_limit(120s)
+  tab = open_still(Screen.phone.width, Screen.phone.height, has_touch: true)
+  for number in numbers {
+    load(tab, Progress { night: :saturday, number })
+    for _ in 0..2 { tab.click("Add a cord") }
+    move_plug(tab, "Cord B", "Cord A")
+    tab.scroll_by(css(".street"), 0, -1000)
+    expect_in_view(tab, :phone, ".toolbar :is([aria-label=Undo], .add)", 2)
   }
 }

@@ -5,8 +5,8 @@ import ./lineup { Lineup }
 import ./market { Market }
 import ./model
 import ./player { draw_monday, open_muted, open_with, set_fuse, try_out }
-import ./rivals { any_wiring }
 import ./stalls { Stall }
+import ./trees { any_wiring }
 
 test "a fuse's range has just the ratings that fit, when the model tries all 99" {
   var rng = random.new(each(0..200))

@@ -1,29 +1,15 @@
 // Whether each control can be reached, with nothing lying over it.
-import random
-import test_tabs { BrowserTab, css, open_blank_tab }
+import test_tabs { css }
 import ./lineup { Lineup }
 import ./nights { deal }
 import ./player { plug_of }
 import ./progress { Move, Progress }
+import ./screens { expect_uncovered, open_still }
 import ./stored { load }
+import ./trees { tangle }
 import ./wiring { Outlet, Wiring }
 
 with test_tabs
-
-pub fn open_still(width: Int, height: Int, has_touch: Bool = false) -> BrowserTab {
-  tab = open_blank_tab()
-  if has_touch { tab.add_touch_screen() }
-  tab.visit("/")
-  tab.resize(width, height)
-  tab.set_reduced_motion(true)
-  tab
-}
-
-// The look makes controls and text larger for a finger, so what has to be in view is tried both
-// ways.
-pub fn open_both_ways(width: Int, height: Int) -> BrowserTab {
-  open_still(width, height, has_touch: each(false, true))
-}
 
 test "on a phone, a cord can be removed when another's plug hangs just above its corner" {
   var drawing = Wiring(4, 20)
@@ -39,35 +25,6 @@ test "on a phone, a cord can be removed when another's plug hangs just above its
   tab.pointer_down()
   tab.pointer_up()
   expect tab.texts(css(".box .title")) == ["Generator", "Cord B"]
-}
-
-// Eight stalls and four cords, plugged in at random.
-pub fn tangle(seed: Int) -> Wiring {
-  var rng = random.new(seed), drawing = Wiring(8, 20)
-  for count in 1..=4 {
-    drawing.add_cord(Outlet.all[count], 10)
-    drawing.plug_in(:cord(Outlet.all[count]), Outlet.all[rng.below(count)])
-  }
-
-  for place in 0..8 { drawing.plug_in(:stall(place), Outlet.all[rng.below(5)]) }
-  drawing
-}
-
-// Pointing fails if something else is in the way.
-pub fn expect_uncovered(tab: BrowserTab, target: Str) {
-  box = tab.bounding_box(target)
-  tab.point_at(target, box.width / 2.0, box.height / 2.0)
-}
-
-// Each part lies wholly within the holder that has the same position in the page.
-pub fn expect_inside(tab: BrowserTab, parts: Str, holders: Str) {
-  (inner, outer) = (tab.bounding_boxes(css(parts)), tab.bounding_boxes(css(holders)))
-  expect inner.size == outer.size and not inner.is_empty()
-  for at, part in inner {
-    holder = outer[at]
-    expect part.x >= holder.x and part.x + part.width <= holder.x + holder.width
-    expect part.y >= holder.y and part.y + part.height <= holder.y + holder.height
-  }
 }
 
 test "no control of a cord is covered, in tangled drawings on narrow screens" {

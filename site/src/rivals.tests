@@ -1,9 +1,10 @@
 // The search, against a model that tries every wiring, and against rivals planted at full size.
-import random { Rng }
+import random
 import ./game { Trial }
 import ./market { Market, Sighting }
 import ./model
 import ./stalls { Stall }
+import ./trees { any_wiring }
 import ./wiring { Outlet }
 
 fn street_of(draws: [Int]) -> List<Stall> {
@@ -52,26 +53,6 @@ fn vary(trees: [Wiring], ways: fn(Wiring) -> Int, change: fn(edit Wiring, Int)) 
     change(edit varied, way)
     varied
   }))
-}
-
-// Any tree at all, whose ratings tend to be near what its stalls draw.
-pub fn any_wiring(stalls: [Stall], cords: Int, edit rng: Rng) -> Wiring {
-  var tree = Wiring(stalls.size, 1)
-  for count in 1..=cords {
-    tree.add_cord(Outlet.all[count], 1)
-    tree.plug_in(:cord(Outlet.all[count]), Outlet.all[rng.below(count)])
-  }
-
-  for place in 0..stalls.size {
-    tree.plug_in(:stall(place), Outlet.all[rng.below(cords + 1)])
-  }
-
-  for outlet in tree.outlets() {
-    most = total_draw(stalls, tree.stalls_on(outlet)).clamp(1, max_rating)
-    tree.set_rating(outlet, 1 + max(rng.below(most), rng.below(most)))
-  }
-
-  tree
 }
 
 fn notebook(seen: [Sighting], lineups: [Lineup]) -> List<Trial> {

@@ -43,6 +43,12 @@ pub fn played(night: Night) -> Progress {
   }
 }
 
+// A trial of every stall makes for long news, and shows the loads.
+pub fn with_all_tried(night: Night, drawing: Wiring) -> Progress {
+  lineup = Lineup.first(night.stalls)
+  Progress { night, drawing, switches: lineup, moves: [Move { lineup, is_tip: false }] }
+}
+
 // A game that has the real wiring drawn. Each lineup is written as its bits.
 pub fn after_trials(night: Night, lineups: [u8], number: Int = 1) -> Game {
   var game = Game(deal(night, number), night.spares)

@@ -6,8 +6,8 @@ import ./player {
   ask_to_deal, draw_monday, expect_at, market_shown, open_muted, open_with, try_out,
 }
 import ./progress { Progress }
-import ./reach { expect_inside, open_both_ways }
 import ./samples { played }
+import ./screens { Screen, expect_in_view, expect_inside, open_both_ways }
 import ./seal { listed }
 import ./stored { saved_week, snapshot_of, store_last_night, store_nights }
 
@@ -304,15 +304,13 @@ test "if the browser won't copy the link, it's shown, and isn't said to be copie
 
 test "the list of nights and the longest link fit a laptop and a phone" with Copier = Refusal {} {
   set_time_limit(120s)
-  (width, height) = each((1366, 680), (360, 800))
-  tab = open_both_ways(width, height)
+  screen = each(Screen.all)
+  tab = open_both_ways(screen)
   tab.visit("/?night=wednesday&market=4294967295")
   for (step, part) in [(css(".nights"), "[role=menu]"), ("Copy a link to this market", "dialog")] {
     tab.click(step)
     wait(1s)
-    box = tab.bounding_box(css(part))
-    expect box.x >= 0.0 and box.x + box.width <= F64(width)
-    expect box.y >= 0.0 and box.y + box.height <= F64(height)
+    expect_in_view(tab, screen, part, 1)
   }
 
   expect_inside(tab, "textarea", "dialog")
