@@ -1,5 +1,5 @@
 import test_tabs { BrowserTab, css, open_tab }
-import ./player { move_plug, open_with, set_fuse, try_out }
+import ./player { choose_night, move_plug, open_with, set_fuse, try_out }
 
 with test_tabs
 
@@ -7,8 +7,7 @@ with test_tabs
 fn solved_saturday(width: Int) -> BrowserTab {
   tab = open_tab("/")
   tab.resize(width, 800)
-  tab.click("Monday: choose a night")
-  tab.click("Saturday, 0 of 3 lanterns")
+  choose_night(tab, :saturday)
   try_out(tab, ["Ices", "Arcade", "Karaoke", "Goldfish", "Grill"])
   try_out(tab, ["Popcorn", "Ices", "Goldfish", "Grill"])
   try_out(tab, ["Popcorn", "Ices", "Karaoke", "Goldfish", "Grill"])

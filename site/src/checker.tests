@@ -1,6 +1,7 @@
 import test_tabs { BrowserTab, css, wait }
 import ./player {
-  ask_to_deal, check_drawing, draw_monday, open_muted, pick, set_fuse, switched_on, try_out,
+  ask_to_deal, check_drawing, choose_night, draw_monday, open_muted, pick, set_fuse, switched_on,
+  try_all, try_out,
 }
 import ./samples { after_trials, monday_trials, saturday_trials }
 import ./stored { key_of, load_game, storage_of }
@@ -14,7 +15,7 @@ fn said(tab: BrowserTab) -> Text { tab.texts(css(".answer"))[0] }
 
 test "Check names the trial that doesn't fit, switches it on, and costs nothing" {
   tab = open_muted()
-  try_out(tab, ["Noodles", "Ices", "Popcorn", "Arcade"])
+  try_all(tab)
   tab.click("Ices")
   expect check_drawing(tab) == "Doesn't fit. Your drawing is wrong about trial 1."
   expect switched_on(tab) == ["Noodles", "Ices", "Popcorn", "Arcade"]
@@ -23,7 +24,7 @@ test "Check names the trial that doesn't fit, switches it on, and costs nothing"
 
 test "Check suggests a lineup without trying it, and then finds the drawing proved" {
   tab = open_muted()
-  try_out(tab, ["Noodles", "Ices", "Popcorn", "Arcade"])
+  try_all(tab)
   draw_monday(tab)
   try_out(tab, ["Ices", "Arcade"])
   try_out(tab, ["Popcorn", "Arcade"])
@@ -75,10 +76,7 @@ test "an answer goes when what it's about changes, and one that's pending moves 
     :undo => tab.click("Undo")
     :trial => tab.click("Power on")
     :tip => tab.click("Ask Auntie")
-    :night => {
-      tab.click("Monday: choose a night")
-      tab.click("Friday, 0 of 3 lanterns")
-    }
+    :night => { choose_night(tab, :friday) }
     :market => {
       ask_to_deal(tab)
       tab.click("Leave it")

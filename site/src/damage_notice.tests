@@ -4,7 +4,7 @@ import test_tabs { css, wait }
 import ./damage { report_damage }
 import ./harms { Harm, friday_notice, has_notice }
 import ./nights { Night }
-import ./player { ask_to_deal, choose_night, open_muted }
+import ./player { ask_to_deal, choose_night, listed, open_muted }
 import ./progress { Progress }
 import ./samples { played }
 import ./stored {
@@ -67,8 +67,7 @@ test "two tabs both tell of damage to the night in play, until either makes a mo
   for tab in [first, second] { expect has_notice(tab) and tab.count(css(".amps")) == 0 }
   second.click("Ices")
   expect not has_notice(first) and not has_notice(second)
-  first.click("Monday: choose a night")
-  expect first.is_visible("Friday, 2 of 3 lanterns")
+  expect listed(first, :friday) == "2 of 3 lanterns"
 }
 
 test "a tab that hasn't heard of damage to its night tells of it when its move is dropped" {

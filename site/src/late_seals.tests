@@ -1,8 +1,7 @@
 // The seals of an earlier version's save, which may be from before there were any.
 import test_tabs { BrowserTab, css, wait }
-import ./player { expect_at, open_muted, open_with, outcome, sealed }
+import ./player { expect_at, listed, open_muted, open_with, outcome, sealed }
 import ./samples { after_trials, monday_trials }
-import ./seal { listed }
 import ./stored { as_old_week, old_week_of, store_last_night, store_old_week }
 
 with test_tabs
@@ -27,10 +26,10 @@ fn open_old_monday(monday: Str, last_night: Night = :monday) -> BrowserTab {
 
 test "a market that was opened before there were seals has its seal, and keeps it" {
   tab = open_old_monday(old_monday + `"opened_with":{"bits":6},"best":3}`)
-  expect outcome(tab) == sealed(5) and listed(tab, "Monday") == seal_of_5
+  expect outcome(tab) == sealed(5) and listed(tab, :monday) == seal_of_5
   tab.click("Another Monday")
   tab.reload()
-  expect listed(tab, "Monday") == seal_of_5
+  expect listed(tab, :monday) == seal_of_5
 }
 
 test "such a seal is listed without a visit to its night, and none is if it wasn't proved" {
@@ -38,7 +37,7 @@ test "such a seal is listed without a visit to its night, and none is if it wasn
   trials = if is_proved { old_monday } else { old_monday.replace(`"bits":7`, `"bits":1`) }
   tab = open_old_monday(trials + `"opened_with":{"bits":6},"best":3}`, last_night: :friday)
   for _ in 0..2 {
-    expect listed(tab, "Monday") == if is_proved { seal_of_5 } else { "3 of 3 lanterns" }
+    expect listed(tab, :monday) == if is_proved { seal_of_5 } else { "3 of 3 lanterns" }
     tab.press("1")
   }
 }
@@ -56,23 +55,23 @@ test "a link keeps the seal of a market that was opened before there were seals"
   store_old_week(tab, as_old_week([old_win]))
   tab.visit("/?night=monday&market=7")
   expect_at(tab, "Monday Market 7", 0, 7)
-  expect listed(tab, "Monday") == seal_of_5
+  expect listed(tab, :monday) == seal_of_5
 }
 
 test "a night keeps the higher of an old week's seal and a new one" {
   (saved, kept) = each((0, 5), (4, 5), (6, 6), (7, 7))
   tab = open_old_monday(old_monday + `"seal":` + "{saved}" + `,"best":3}`)
-  expect listed(tab, "Monday") == "3 of 3 lanterns, seal of {saved}"
+  expect listed(tab, :monday) == "3 of 3 lanterns, seal of {saved}"
   open_with(tab, ["Ices", "Popcorn"])
   expect outcome(tab) == sealed(5)
   tab.click("Another Monday")
-  expect listed(tab, "Monday") == "3 of 3 lanterns, seal of {kept}"
+  expect listed(tab, :monday) == "3 of 3 lanterns, seal of {kept}"
 }
 
 test "an old week's seal that nobody could win counts as none, and costs the night nothing" {
   seal = each("8", "-1", "2.5", "1e99", `"x"`, "[]", "null")
   tab = open_old_monday(old_monday + `"seal":` + seal + `,"best":2}`)
-  expect listed(tab, "Monday") == "2 of 3 lanterns" and tab.count(css(".amps")) == 4
+  expect listed(tab, :monday) == "2 of 3 lanterns" and tab.count(css(".amps")) == 4
   open_with(tab, ["Ices", "Popcorn"])
-  expect listed(tab, "Monday") == seal_of_5
+  expect listed(tab, :monday) == seal_of_5
 }

@@ -1,7 +1,8 @@
 import test_tabs { BoundingBox, BrowserTab, css, open_tab }
 import ./nights { Night }
 import ./player {
-  ask_to_deal, draw_monday, market_shown, move_plug, open_muted, open_with, set_fuse, try_out,
+  ask_to_deal, choose_night, draw_monday, listed, market_shown, move_plug, open_muted, open_with,
+  set_fuse, try_out,
 }
 import ./progress { Progress }
 import ./screens { Screen, expect_in_view, expect_inside, open_both_ways, open_still }
@@ -9,17 +10,22 @@ import ./stored { load }
 
 with test_tabs
 
+test "a newcomer's list has all six nights, with no lanterns" {
+  tab = open_muted()
+  for night in Night.all { expect listed(tab, night) == "0 of 3 lanterns" }
+}
+
 test "each night keeps its own game, and Undo doesn't cross between them" {
   tab = open_tab("/")
   try_out(tab, ["Ices"])
   tab.click("Add a cord")
-  tab.click("Monday: choose a night")
-  tab.click("Saturday, 0 of 3 lanterns")
+  expect listed(tab, :saturday) == "0 of 3 lanterns"
+  choose_night(tab, :saturday)
   expect tab.is_disabled("Undo") and tab.count(css(".amps")) == 0
   tab.reload()
   expect tab.count(css(".stall")) == 8 and tab.texts(css(".spares-left")) == ["16 spare fuses"]
-  tab.click("Saturday: choose a night")
-  tab.click("Monday, 0 of 3 lanterns")
+  expect listed(tab, :monday) == "0 of 3 lanterns"
+  choose_night(tab, :monday)
   expect tab.texts(css(".amps")) == ["6"] and tab.count(css(".box")) == 2
 }
 
@@ -33,16 +39,14 @@ test "a night's best score outlasts a worse market" {
   open_with(tab, [names[0]])
   expect tab.texts(css(".score")) == ["A rough night. 1 of 3 lanterns."]
   tab.click("On to Tuesday")
-  tab.click("Tuesday: choose a night")
-  expect tab.is_visible("Monday, 3 of 3 lanterns")
+  expect listed(tab, :monday) == "3 of 3 lanterns"
 }
 
 test "a game that's under way isn't thrown out without asking" {
   tab = open_tab("/")
   try_out(tab, ["Ices"])
   for (answer, trials) in [("Cancel", 1), ("Leave it", 0)] {
-    tab.click("Monday: choose a night")
-    tab.click("Deal a new market")
+    ask_to_deal(tab)
     tab.click(answer)
     expect tab.count(css(".amps")) == trials
   }
@@ -51,8 +55,7 @@ test "a game that's under way isn't thrown out without asking" {
 test "a drawing that has only its main fuse set isn't thrown out without asking" {
   tab = open_tab("/")
   set_fuse(tab, "Generator", "10")
-  tab.click("Monday: choose a night")
-  tab.click("Deal a new market")
+  ask_to_deal(tab)
   tab.click("Cancel")
   expect tab.value("Generator fuse, in amps") == "10"
 }

@@ -1,12 +1,12 @@
 import test_tabs { BrowserTab, css, open_tab }
-import ./player { draw_monday, set_fuse, try_out }
+import ./player { draw_monday, set_fuse, try_all, try_out }
 
 with test_tabs
 
 fn after_three_trials() -> BrowserTab {
   tab = open_tab("/")
   tab.resize(1280, 900)
-  try_out(tab, ["Noodles", "Ices", "Popcorn", "Arcade"])
+  try_all(tab)
   try_out(tab, ["Ices", "Arcade"])
   try_out(tab, ["Noodles", "Ices", "Popcorn"])
   tab

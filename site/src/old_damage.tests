@@ -3,9 +3,8 @@ import json
 import test_tabs { BrowserTab, css, open_tab, wait }
 import ./harms { Harm, friday_notice, has_notice }
 import ./nights { Night }
-import ./player { ask_to_deal, open_muted, try_out }
+import ./player { ask_to_deal, choose_night, listed, open_muted, try_out }
 import ./samples { played }
-import ./seal { listed }
 import ./stored {
   as_old_week, key_of, old_week_key, old_week_of, saved_week, set_storage, storage_of, store_nights,
   store_old_week, unread_key,
@@ -29,26 +28,24 @@ fn open_old_week(text: Str) -> BrowserTab {
 test "Monday carries on beside a Friday that can't be read, and a notice names Friday" {
   tab = open_old_week(old_week_of([won_monday, bad_friday]))
   expect tab.texts(css(".amps")) == ["15"] and tab.texts(css(".spares-left")) == ["6 spare fuses"]
-  tab.click("Monday: choose a night")
-  tab.click("Friday, 0 of 3 lanterns")
+  expect listed(tab, :friday) == "0 of 3 lanterns"
+  choose_night(tab, :friday)
   expect tab.texts(css(".spares-left")) == ["12 spare fuses"]
-  tab.click("Friday: choose a night")
-  tab.click("Monday, 3 of 3 lanterns")
+  expect listed(tab, :monday) == "3 of 3 lanterns"
+  choose_night(tab, :monday)
   expect tab.is_visible(friday_notice) and has_notice(tab)
 
   tab.click("Ices")
   expect not has_notice(tab)
   tab.reload()
   expect tab.texts(css(".amps")) == ["15"] and not has_notice(tab)
-  tab.click("Monday: choose a night")
-  expect tab.is_visible("Monday, 3 of 3 lanterns")
+  expect listed(tab, :monday) == "3 of 3 lanterns"
 }
 
 test "damage that has no name is told of, and costs Tuesday no lantern" {
   tab = open_old_week(`{"nights":[7,{"night":"tuesday","best":2}]}`)
   expect tab.is_visible(part_notice)
-  tab.click("Monday: choose a night")
-  expect tab.is_visible("Tuesday, 2 of 3 lanterns")
+  expect listed(tab, :tuesday) == "2 of 3 lanterns"
 }
 
 test "if nothing can be read, a notice says that the week starts afresh" {
@@ -155,7 +152,7 @@ test "a damaged game of today doesn't go back to the old week's, whose prizes st
   expect tab.count(css(".amps")) == 0
   tab.click("Ices")
   expect not has_notice(tab)
-  expect listed(tab, "Monday") == "3 of 3 lanterns" and listed(tab, "Friday") == "2 of 3 lanterns"
+  expect listed(tab, :monday) == "3 of 3 lanterns" and listed(tab, :friday) == "2 of 3 lanterns"
 }
 
 test "the page plays on from a damaged old week, even if nothing can be saved" {

@@ -2,10 +2,11 @@
 // old_damage.tests has those that are damaged, and late_seals.tests those from before seals.
 import test_tabs { BrowserTab, css, open_tab }
 import ./nights { Night }
-import ./player { choose_night, expect_at, market_shown, open_muted, open_with, switched_on }
+import ./player {
+  choose_night, expect_at, listed, market_shown, open_muted, open_with, switched_on,
+}
 import ./progress { Progress }
 import ./samples { played }
-import ./seal { listed }
 import ./stored { as_old_week, saved_week, snapshot_of, store_last_night, store_old_week }
 
 with test_tabs
@@ -34,8 +35,8 @@ test "a week that an earlier version saved carries on where it was left" {
   expect tab.texts(css(".turn.tip")) == ["2"]
   expect tab.texts(css(".spares-left")) == ["7 spare fuses"]
 
-  tab.click("Wednesday: choose a night")
-  tab.click("Thursday, 3 of 3 lanterns")
+  expect listed(tab, :thursday) == "3 of 3 lanterns"
+  choose_night(tab, :thursday)
   expect tab.texts(css(".score")) == ["A perfect night! 3 of 3 lanterns."]
   expect tab.is_visible("These cords can't serve more than 22 visitors.")
   tab.click("Another Thursday")
@@ -60,7 +61,7 @@ test "a week that was saved whole opens with nothing lost, and a move in one nig
     expect not tab.screen().contains("couldn't be read")
     choose_night(tab, :monday)
     expect market_shown(tab) == "Monday Market 2"
-    expect listed(tab, "Monday") == "3 of 3 lanterns, seal of 5"
+    expect listed(tab, :monday) == "3 of 3 lanterns, seal of 5"
     choose_night(tab, :wednesday)
     expect market_shown(tab) == "Wednesday Market 12" and tab.texts(css(".amps")) == ["31"]
     expect tab.texts(css(".spares-left")) == ["9 spare fuses"]
@@ -74,7 +75,7 @@ test "a tab of that version can't undo a move, and its prizes and its other nigh
   tab.click("Power on")
   store_old_week(tab, last_whole_week)
   expect market_shown(tab) == "Monday Market 1" and tab.texts(css(".amps")) == ["8"]
-  expect listed(tab, "Monday") == "3 of 3 lanterns, seal of 5"
+  expect listed(tab, :monday) == "3 of 3 lanterns, seal of 5"
   choose_night(tab, :wednesday)
   expect market_shown(tab) == "Wednesday Market 12"
 }
@@ -86,8 +87,7 @@ test "a tab that hasn't heard of that version's trial and score doesn't save ove
   tab.click("Ices")
   tab.reload()
   expect tab.texts(css(".amps")) == ["15"] and tab.texts(css(".spares-left")) == ["6 spare fuses"]
-  tab.click("Monday: choose a night")
-  expect tab.is_visible("Monday, 3 of 3 lanterns")
+  expect listed(tab, :monday) == "3 of 3 lanterns"
 }
 
 test "a move still counts if all that a tab has missed of that version's is in another night" {
@@ -97,18 +97,16 @@ test "a move still counts if all that a tab has missed of that version's is in a
   tab.click("Power on")
   expect tab.is_visible("That cost nothing. Can it take more?")
   tab.reload()
-  tab.click("Monday: choose a night")
-  expect tab.texts(css(".amps")) == ["8"] and tab.is_visible("Friday, 2 of 3 lanterns")
+  expect tab.texts(css(".amps")) == ["8"] and listed(tab, :friday) == "2 of 3 lanterns"
 }
 
 test "an old week's score that nobody could win isn't shown, and doesn't hide a real one" {
   tab = open_muted()
   store_old_week(tab, `{"nights":[{"night":"monday","best":99}]}`)
-  tab.click("Monday: choose a night")
-  tab.click("Monday, 0 of 3 lanterns")
+  expect listed(tab, :monday) == "0 of 3 lanterns"
+  choose_night(tab, :monday)
   open_with(tab, ["Ices"])
-  tab.click("Monday: choose a night")
-  expect tab.is_visible("Monday, 1 of 3 lanterns")
+  expect listed(tab, :monday) == "1 of 3 lanterns"
 }
 
 // Every night is under way, and has a best score and a seal.

@@ -1,6 +1,6 @@
 // What a reload brings back.
 import test_tabs { css, open_tab }
-import ./player { draw_monday, open_muted, open_with, try_out }
+import ./player { choose_night, draw_monday, listed, open_muted, open_with, try_out }
 import ./stored { store_nights }
 
 with test_tabs
@@ -31,9 +31,8 @@ test "a trial and a tip are each saved at once, so a reload doesn't refund them"
 test "a saved score that nobody could win isn't shown, and doesn't hide a real one" {
   tab = open_muted()
   store_nights(tab, [Progress { night: :monday, best: 99 }])
-  tab.click("Monday: choose a night")
-  tab.click("Monday, 0 of 3 lanterns")
+  expect listed(tab, :monday) == "0 of 3 lanterns"
+  choose_night(tab, :monday)
   open_with(tab, ["Ices"])
-  tab.click("Monday: choose a night")
-  expect tab.is_visible("Monday, 1 of 3 lanterns")
+  expect listed(tab, :monday) == "1 of 3 lanterns"
 }

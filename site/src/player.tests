@@ -36,6 +36,16 @@ pub fn try_out(tab: BrowserTab, wanted: [Str]) {
   tab.click("Power on")
 }
 
+// Each lineup is its stalls' names, with spaces between.
+pub fn try_each(tab: BrowserTab, lineups: [Str]) {
+  for lineup in lineups { try_out(tab, lineup.words().list()) }
+}
+
+pub fn try_all(tab: BrowserTab) {
+  for name in tab.texts(css(".stall.is-off .name")) { tab.click(role(:switch, name)) }
+  tab.click("Power on")
+}
+
 pub fn plug_of(owner: Str) -> Text { css(".plug[aria-label^='{owner} plug']") }
 
 pub fn move_plug(tab: BrowserTab, owner: Str, outlet: Str) {
@@ -61,13 +71,32 @@ pub fn open_with(tab: BrowserTab, wanted: [Str]) {
   tab.click("Open up")
 }
 
+// The list's button is named for the night that's showing.
+pub fn open_nights(tab: BrowserTab) { tab.click("{market_shown(tab).cut(' ').0}: choose a night") }
+
+fn item_for(night: Night) -> Text { "[role=menuitemradio][aria-label^='{night.label}']" }
+
 pub fn choose_night(tab: BrowserTab, night: Night) {
-  tab.click(css(".nights"))
-  tab.click(css("[role=menuitemradio][aria-label^='{night.label}']"))
+  open_nights(tab)
+  tab.click(css(item_for(night)))
+}
+
+// What the list of nights says of one. Its picture of the seal has to agree.
+pub fn listed(tab: BrowserTab, night: Night) -> Text {
+  open_nights(tab)
+  item = item_for(night)
+  label = tab.attribute(css(item), "aria-label") else panic("every night has a label")
+  expect tab.count(css("{item} .seal")) == Int(label.contains("seal"))
+  if label.cut_text("seal of ").1 is some(number) {
+    expect tab.count(css("{item} .seal", text: number)) == 1
+  }
+
+  tab.press("escape")
+  label.replace("{night.label}, ", "")
 }
 
 pub fn ask_to_deal(tab: BrowserTab) {
-  tab.click(css(".nights"))
+  open_nights(tab)
   tab.click("Deal a new market")
 }
 

@@ -5,10 +5,9 @@
 import test_tabs { BrowserTab, css, open_blank_tab }
 import ./lineup { Lineup }
 import ./nights { Night }
-import ./player { Deed, choose_night, open_muted, perform }
+import ./player { Deed, choose_night, listed, open_muted, perform }
 import ./progress { Progress }
 import ./samples { played, proved_monday }
-import ./seal { listed }
 import ./stored { as_old_week, key_of, set_storage, storage_of, store_nights, store_old_week }
 
 with test_tabs
@@ -74,22 +73,22 @@ fn race_in_two_nights(start: Map<Text, Text>) {
   nights = [Night.monday, Night.tuesday]
   tabs = nights.map(night => open_copy(start, night.name))
   choose_night(tabs[1], :tuesday)
-  untouched = listed(tabs[0], "Friday")
+  untouched = listed(tabs[0], :friday)
 
   // Each act has a turn at being written first, and a turn at coming second.
   act(tabs[0], :monday, turn)
   act(tabs[1], :tuesday, (turn + 2) % acts)
   games = tabs.map(game_shown)
-  prizes = [listed(tabs[0], "Monday"), listed(tabs[1], "Tuesday")]
+  prizes = [listed(tabs[0], :monday), listed(tabs[1], :tuesday)]
 
   later = open_copy(exchange(start, tabs), "later")
   for at, night in nights {
     choose_night(later, night)
     expect game_shown(tabs[at]) == games[at] and game_shown(later) == games[at]
-    expect listed(tabs[1 - at], night.label) == prizes[at]
+    expect listed(tabs[1 - at], night) == prizes[at]
   }
 
-  expect listed(later, "Friday") == untouched
+  expect listed(later, :friday) == untouched
 }
 
 test "whatever a tab does to a night as another wins it, both show one game and the win is kept" {
@@ -109,7 +108,7 @@ fn race_with_a_win(start: Map<Text, Text>) {
 
   later = open_copy(exchange(start, order), "later")
   for tab in [winner, other, later] {
-    expect game_shown(tab) == game and listed(tab, "Monday") == "3 of 3 lanterns, seal of 5"
+    expect game_shown(tab) == game and listed(tab, :monday) == "3 of 3 lanterns, seal of 5"
   }
 }
 

@@ -4,7 +4,7 @@ import ./game { Trial }
 import ./lineup { Lineup }
 import ./market { Market }
 import ./model
-import ./player { draw_monday, open_muted, open_with, set_fuse, try_out }
+import ./player { draw_monday, open_muted, open_with, set_fuse, try_all, try_out }
 import ./stalls { Stall }
 import ./trees { any_wiring }
 
@@ -42,7 +42,7 @@ test "each fuse shows its range from the first trial, and follows the notebook a
   set_time_limit(120s)
   tab = open_muted()
   expect shown(tab) == []
-  try_out(tab, ["Noodles", "Ices", "Popcorn", "Arcade"])
+  try_all(tab)
   expect shown(tab) == ["no rating fits"]
   draw_monday(tab)
   expect shown(tab) == ["fits 6 to 99", "fits 1 to 8"]

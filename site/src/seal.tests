@@ -2,8 +2,8 @@
 import json
 import test_tabs { BrowserTab, css }
 import ./player {
-  check_drawing, draw_monday, market_shown, move_plug, open_muted, open_with, outcome, sealed,
-  set_fuse, try_out,
+  check_drawing, choose_night, draw_monday, listed, market_shown, move_plug, open_muted, open_with,
+  outcome, sealed, set_fuse, try_each, try_out,
 }
 import ./progress { Progress }
 import ./samples { after_trials, monday_trials, proved_monday }
@@ -11,20 +11,6 @@ import ./seals { SavedSeal }
 import ./stored { key_of, load, load_game }
 
 with test_tabs
-
-// What the list of nights says of one. Its picture of the seal has to agree.
-pub fn listed(tab: BrowserTab, night: Str) -> Text {
-  tab.click(css(".masthead [aria-haspopup]"))
-  item = "[role=menuitemradio][aria-label^='{night}']"
-  label = tab.attribute(css(item), "aria-label") else panic("every night has a label")
-  expect tab.count(css("{item} .seal")) == Int(label.contains("seal"))
-  if label.cut_text("seal of ").1 is some(number) {
-    expect tab.count(css("{item} .seal", text: number)) == 1
-  }
-
-  tab.press("escape")
-  label.replace("{night}, ", "")
-}
 
 fn open_proved_monday() -> BrowserTab {
   tab = open_muted()
@@ -73,16 +59,14 @@ test "Auntie's tip counts as a trial, and Check needn't be pressed" {
 fn won_with_one_spare() -> BrowserTab {
   tab = open_muted()
   tab.click("Ask Auntie")
-  for lineup in [
+  try_each(tab, [
     "Noodles Ices Popcorn Arcade",
     "Ices Arcade",
     "Popcorn Arcade",
     "Noodles Ices Popcorn",
     "Noodles Ices Arcade",
     "Ices Popcorn Arcade",
-  ] {
-    try_out(tab, lineup.words().list())
-  }
+  ])
 
   draw_monday(tab)
   open_with(tab, ["Ices", "Popcorn"])
@@ -93,7 +77,7 @@ test "one spare left wins a seal of 1" {
   set_time_limit(120s)
   tab = won_with_one_spare()
   expect outcome(tab).ends_with(" Proved! You win the electrician's seal, with 1 spare left.")
-  expect listed(tab, "Monday") == "3 of 3 lanterns, seal of 1"
+  expect listed(tab, :monday) == "3 of 3 lanterns, seal of 1"
 }
 
 test "a game that's damaged starts afresh with its prizes, and is told of until the next move" {
@@ -104,7 +88,7 @@ test "a game that's damaged starts afresh with its prizes, and is told of until 
   tab.reload()
   expect tab.is_visible(notice) and market_shown(tab) == "Monday Market 1"
   expect tab.count(css(".amps")) == 0 and tab.texts(css(".spares-left")) == ["7 spare fuses"]
-  expect listed(tab, "Monday") == "3 of 3 lanterns, seal of 1"
+  expect listed(tab, :monday) == "3 of 3 lanterns, seal of 1"
 
   tab.click("Got it")
   expect not tab.is_visible(notice)
@@ -112,15 +96,14 @@ test "a game that's damaged starts afresh with its prizes, and is told of until 
   expect tab.is_visible(notice)
   tab.click("Arcade")
   tab.reload()
-  expect not tab.is_visible(notice) and listed(tab, "Monday") == "3 of 3 lanterns, seal of 1"
+  expect not tab.is_visible(notice) and listed(tab, :monday) == "3 of 3 lanterns, seal of 1"
 }
 
 test "Tuesday is proved without finding its second cord's rating, and wins a seal of 0" {
   set_time_limit(120s)
   tab = open_muted()
-  tab.click("Monday: choose a night")
-  tab.click("Tuesday, 0 of 3 lanterns")
-  for lineup in [
+  choose_night(tab, :tuesday)
+  try_each(tab, [
     "Arcade Karaoke Popcorn",
     "Karaoke Grill",
     "Arcade Boba Grill",
@@ -128,9 +111,7 @@ test "Tuesday is proved without finding its second cord's rating, and wins a sea
     "Karaoke Boba",
     "Arcade Karaoke Boba",
     "Karaoke Boba Popcorn",
-  ] {
-    try_out(tab, lineup.words().list())
-  }
+  ])
 
   set_fuse(tab, "Generator", "14")
   tab.click("Add a cord")
@@ -158,35 +139,35 @@ test "Tuesday is proved without finding its second cord's rating, and wins a sea
   open_with(tab, ["Karaoke", "Grill"])
   expect outcome(tab) == sealed(0)
   tab.reload()
-  expect listed(tab, "Tuesday") == "3 of 3 lanterns, seal of 0"
+  expect listed(tab, :tuesday) == "3 of 3 lanterns, seal of 0"
 }
 
 const seal_of_5 = "3 of 3 lanterns, seal of 5"
 
 test "a seal outlasts a reload, a worse market and damage to another night, in both tabs" {
   (tab, other) = (open_proved_monday(), open_muted())
-  expect listed(other, "Monday") == "0 of 3 lanterns"
+  expect listed(other, :monday) == "0 of 3 lanterns"
   open_with(tab, ["Ices", "Popcorn"])
   tab.reload()
   tab.click("Another Monday")
   open_with(tab, [tab.texts(css(".stall .name"))[0]])
-  for either in [tab, other] { expect listed(either, "Monday") == seal_of_5 }
+  for either in [tab, other] { expect listed(either, :monday) == seal_of_5 }
 
   tab.store(:local, key_of(:friday), `{"night":"friday","mo`)
   tab.reload()
   tab.press("1")
-  expect listed(other, "Monday") == seal_of_5 and listed(other, "Friday") == "0 of 3 lanterns"
+  expect listed(other, :monday) == seal_of_5 and listed(other, :friday) == "0 of 3 lanterns"
 }
 
 test "a night keeps the higher of two seals" {
   (saved, kept) = each((0, 5), (4, 5), (6, 6), (7, 7))
   tab = open_muted()
   load(tab, Progress { ..proved_monday(), seal: SavedSeal { spares: saved }, best: 3 })
-  expect listed(tab, "Monday") == "3 of 3 lanterns, seal of {saved}"
+  expect listed(tab, :monday) == "3 of 3 lanterns, seal of {saved}"
   open_with(tab, ["Ices", "Popcorn"])
   expect outcome(tab) == sealed(5)
   tab.click("Another Monday")
-  expect listed(tab, "Monday") == "3 of 3 lanterns, seal of {kept}"
+  expect listed(tab, :monday) == "3 of 3 lanterns, seal of {kept}"
 }
 
 test "a saved seal that nobody could win counts as none, and costs the night nothing" {
@@ -195,7 +176,7 @@ test "a saved seal that nobody could win counts as none, and costs the night not
   tab = open_muted()
   tab.store(:local, key_of(:monday), sound.replace(`"seal":7`, `"seal":` + seal))
   tab.reload()
-  expect listed(tab, "Monday") == "2 of 3 lanterns" and tab.count(css(".amps")) == 4
+  expect listed(tab, :monday) == "2 of 3 lanterns" and tab.count(css(".amps")) == 4
   open_with(tab, ["Ices", "Popcorn"])
-  expect listed(tab, "Monday") == seal_of_5
+  expect listed(tab, :monday) == seal_of_5
 }

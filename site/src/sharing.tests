@@ -3,12 +3,12 @@ import test_tabs { BrowserTab, css, open_blank_tab, wait }
 import url
 import ./nights { Night }
 import ./player {
-  ask_to_deal, draw_monday, expect_at, market_shown, open_muted, open_with, try_out,
+  ask_to_deal, choose_night, draw_monday, expect_at, listed, market_shown, open_muted, open_nights,
+  open_with, try_all, try_each, try_out,
 }
 import ./progress { Progress }
 import ./samples { played }
 import ./screens { Screen, expect_in_view, expect_inside, open_both_ways }
-import ./seal { listed }
 import ./stored { saved_week, snapshot_of, store_last_night, store_nights }
 
 with test_tabs
@@ -28,8 +28,16 @@ fn street(tab: BrowserTab) -> Text {
   tab.texts(css(".stall :is(.name, .draw)")).chunks(2).map(stall => stall.join(" ")).join(", ")
 }
 
-fn try_all(tab: BrowserTab) {
-  try_out(tab, tab.texts(css(".stall .name")).map(name => name[..]))
+// This wins three lanterns and a seal of 5.
+fn win_monday(tab: BrowserTab) {
+  try_each(tab, [
+    "Noodles Ices Popcorn Arcade",
+    "Ices Arcade",
+    "Popcorn Arcade",
+    "Noodles Ices Popcorn",
+  ])
+  draw_monday(tab)
+  open_with(tab, ["Ices", "Popcorn"])
 }
 
 test "a link deals its market and leaves a plain address, and a reload carries on there" {
@@ -53,17 +61,7 @@ test "a link adds no step for Back" {
 test "a link to the night's own market keeps its results, and one to another keeps its prizes" {
   set_time_limit(120s)
   tab = open_muted()
-  for lineup in [
-    "Noodles Ices Popcorn Arcade",
-    "Ices Arcade",
-    "Popcorn Arcade",
-    "Noodles Ices Popcorn",
-  ] {
-    try_out(tab, lineup.words().list())
-  }
-
-  draw_monday(tab)
-  open_with(tab, ["Ices", "Popcorn"])
+  win_monday(tab)
   results = tab.screen()
   tab.visit("/?night=monday&market=1")
   expect tab.screen() == results and tab.count(css(".proof .seal", text: "5")) == 1
@@ -72,7 +70,7 @@ test "a link to the night's own market keeps its results, and one to another kee
   expect_at(tab, "Monday Market 7", 0, 7)
   expect street(tab) == "Noodles 2 A, Popcorn 4 A, Karaoke 5 A, Goldfish 6 A"
   expect tab.count(css(".box")) == 1 and tab.value("Generator fuse, in amps") == "17"
-  expect listed(tab, "Monday") == "3 of 3 lanterns, seal of 5"
+  expect listed(tab, :monday) == "3 of 3 lanterns, seal of 5"
   ask_to_deal(tab)
   for _ in 0..2 {
     expect_at(tab, "Monday Market 8", 0, 7)
@@ -86,8 +84,8 @@ test "a link leaves the night that was being played, and ignores the rest of the
   try_all(tab)
   tab.visit("/?night=wednesday&market=12&from=chat")
   expect_at(tab, "Wednesday Market 12", 0, 10)
-  tab.click("Wednesday: choose a night")
-  tab.click("Monday, 0 of 3 lanterns")
+  expect listed(tab, :monday) == "0 of 3 lanterns"
+  choose_night(tab, :monday)
   expect_at(tab, "Monday Market 1", 1, 6)
 }
 
@@ -154,18 +152,8 @@ test "a market that was left can be played again, and wins lanterns and a seal" 
   tab.click("Leave it")
   tab.visit("/?night=monday&market=1")
   expect_at(tab, "Monday Market 1", 0, 7)
-  for lineup in [
-    "Noodles Ices Popcorn Arcade",
-    "Ices Arcade",
-    "Popcorn Arcade",
-    "Noodles Ices Popcorn",
-  ] {
-    try_out(tab, lineup.words().list())
-  }
-
-  draw_monday(tab)
-  open_with(tab, ["Ices", "Popcorn"])
-  expect listed(tab, "Monday") == "3 of 3 lanterns, seal of 5"
+  win_monday(tab)
+  expect listed(tab, :monday) == "3 of 3 lanterns, seal of 5"
 }
 
 // Every night is under way, and has a best score and a seal.
@@ -250,7 +238,7 @@ test "a link that's opened in a background tab is followed there" {
 }
 
 fn copy_link_in(tab: BrowserTab) {
-  tab.click(css(".nights"))
+  open_nights(tab)
   tab.click("Copy a link to this market")
 }
 
@@ -278,8 +266,8 @@ test "a copied link gives a friend the same market, and none of the sender's pla
 
 test "the link is to the market that's showing now" {
   tab = follow("/?night=wednesday&market=12")
-  tab.click("Wednesday: choose a night")
-  tab.click("Monday, 0 of 3 lanterns")
+  expect listed(tab, :monday) == "0 of 3 lanterns"
+  choose_night(tab, :monday)
   ask_to_deal(tab)
   copy_link_in(tab)
   expect tab.copied().map(link => on_site(link)) == "/?night=monday&market=2"

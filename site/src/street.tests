@@ -1,5 +1,5 @@
 import test_tabs { BrowserTab, css, open_tab }
-import ./player { move_plug, pick, try_out }
+import ./player { choose_night, move_plug, pick, try_all, try_out }
 import ./progress { Progress }
 import ./stored { load }
 
@@ -68,7 +68,7 @@ test "a load that equals the rating holds, draws its crowd and costs nothing" {
 
 test "a blackout darkens the stalls on the cord, and is paid for once" {
   tab = open_tab("/")
-  try_out(tab, ["Noodles", "Ices", "Popcorn", "Arcade"])
+  try_all(tab)
   expect tab.texts(css(".rocker")) == ["dark", "lit", "dark", "dark"]
   expect tab.texts(css(".headline")) == ["Noodles, Popcorn and Arcade went dark, and 1 fuse blew."]
   tab.click("Ices")
@@ -80,8 +80,7 @@ test "a blackout darkens the stalls on the cord, and is paid for once" {
 
 test "when the spares run out the trials end, and the market can still open" {
   tab = open_tab("/")
-  tab.click("Monday: choose a night")
-  tab.click("Tuesday, 0 of 3 lanterns")
+  choose_night(tab, :tuesday)
 
   // Popcorn and Grill are too much for their cord, and the other three for theirs.
   try_out(tab, ["Popcorn", "Grill"])

@@ -1,7 +1,7 @@
 // Two tabs that take turns. In races.tests they act at the same moment.
 import test_tabs { css, open_tab }
 import ./lineup { Lineup }
-import ./player { Deed, choose_night, market_shown, open_muted, perform, try_out }
+import ./player { Deed, choose_night, listed, market_shown, open_muted, perform, try_out }
 import ./progress { Move, Progress }
 import ./stored { set_storage, storage_of, store_nights }
 
@@ -26,8 +26,7 @@ test "a tab that hasn't heard of another's trial and score doesn't save over the
   tab.click("Ices")
   tab.reload()
   expect tab.texts(css(".amps")) == ["15"] and tab.texts(css(".spares-left")) == ["6 spare fuses"]
-  tab.click("Monday: choose a night")
-  expect tab.is_visible("Monday, 3 of 3 lanterns")
+  expect listed(tab, :monday) == "3 of 3 lanterns"
 }
 
 test "no move in a tab that's behind saves over what it missed, and each makes it catch up" {
@@ -53,8 +52,7 @@ test "a move still counts if all that a tab has missed is in another night" {
   tab.click("Power on")
   expect tab.is_visible("That cost nothing. Can it take more?")
   tab.reload()
-  tab.click("Monday: choose a night")
-  expect tab.texts(css(".amps")) == ["8"] and tab.is_visible("Friday, 2 of 3 lanterns")
+  expect tab.texts(css(".amps")) == ["8"] and listed(tab, :friday) == "2 of 3 lanterns"
 }
 
 test "a reload stays in the night that its tab played or chose, and a new tab opens in the latest" {

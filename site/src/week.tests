@@ -1,14 +1,14 @@
 // Tuesday to Friday, played on the page. The figures are worked out by hand, from the first markets
 // in known_markets.tests.
 import test_tabs { BrowserTab, css, open_tab }
-import ./player { move_plug, open_with, set_fuse, try_out }
+import ./nights { Night }
+import ./player { choose_night, move_plug, open_with, set_fuse, try_all, try_out }
 
 with test_tabs
 
-fn visit(night: Str) -> BrowserTab {
+fn visit(night: Night) -> BrowserTab {
   tab = open_tab("/")
-  tab.click("Monday: choose a night")
-  tab.click("{night}, 0 of 3 lanterns")
+  choose_night(tab, night)
   tab
 }
 
@@ -17,11 +17,6 @@ fn draw_cord(tab: BrowserTab, cord: Str, amps: Str, stalls: [Str], source: Str? 
   set_fuse(tab, cord, amps)
   if source is some(outlet) { move_plug(tab, cord, outlet) }
   for stall in stalls { move_plug(tab, stall, cord) }
-}
-
-fn try_everything(tab: BrowserTab) {
-  for name in tab.texts(css(".stall.is-off .name")) { tab.click(name) }
-  tab.click("Power on")
 }
 
 // The fuses that are dug up are listed from the generator outward.
@@ -33,8 +28,8 @@ fn expect_perfect(tab: BrowserTab, visitors: Int, real_fuses: [Int]) {
 
 test "Tuesday's two cords can blow together, and the night can be won" {
   set_time_limit(120s)
-  tab = visit("Tuesday")
-  try_everything(tab)
+  tab = visit(:tuesday)
+  try_all(tab)
   expect tab.texts(css(".headline")) == ["Everything went dark, and 2 fuses blew."]
   expect tab.texts(css(".spares-left")) == ["8 spare fuses"]
 
@@ -47,8 +42,8 @@ test "Tuesday's two cords can blow together, and the night can be won" {
 
 test "Wednesday's far cord saves the near one, and either of its busiest lineups wins" {
   set_time_limit(120s)
-  tab = visit("Wednesday")
-  try_everything(tab)
+  tab = visit(:wednesday)
+  try_all(tab)
   expect tab.texts(css(".headline")) == ["Goldfish, Ices and Karaoke went dark, and 1 fuse blew."]
   try_out(tab, ["Ices", "Boba", "Karaoke", "Noodles"])
   expect tab.texts(css(".rocker")) == ["off", "dark", "off", "dark", "dark", "lit"]
@@ -65,8 +60,8 @@ test "Wednesday's far cord saves the near one, and either of its busiest lineups
 
 test "Thursday's blackout can span both branches, and the night can be won" {
   set_time_limit(120s)
-  tab = visit("Thursday")
-  try_everything(tab)
+  tab = visit(:thursday)
+  try_all(tab)
   expect tab.texts(css(".rocker")) == ["dark", "dark", "lit", "dark", "dark", "dark"]
   try_out(tab, ["Noodles", "Popcorn", "Arcade", "Karaoke"])
   expect tab.texts(css(".headline")) == ["Everything went dark, and 1 fuse blew."]
@@ -83,9 +78,9 @@ test "Thursday's blackout can span both branches, and the night can be won" {
 
 test "each of Friday's three cords in a row can be blown, and the night can be won" {
   set_time_limit(120s)
-  tab = visit("Friday")
+  tab = visit(:friday)
   expect tab.texts(css(".toolbar h2")) == ["Your drawing · 3 cords are buried here"]
-  try_everything(tab)
+  try_all(tab)
   expect tab.texts(css(".rocker")) == ["lit", "dark", "dark", "dark", "dark", "lit", "lit"]
   try_out(tab, ["Arcade", "Boba", "Grill", "Karaoke", "Popcorn", "Ices"])
   expect tab.texts(css(".rocker")) == ["lit", "dark", "dark", "dark", "off", "dark", "lit"]
