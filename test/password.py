@@ -32,12 +32,19 @@ class Locked(Files):
 
 
 def opened(chromium, address, market):
-    """The page's text and address, its copied link, and how many steps there are for Back."""
+    """The page's text and address, its copied link, and how many steps it adds for Back."""
     with chromium.fresh() as new_tab:
         tab = new_tab()
+
+        # A new tab's blank page only counts as a step if it loads in time, so count from another.
+        tab.start_loading("data:text/html,<h1>Before</h1>")
+        eventually(lambda: tab.texts("h1"), ["Before"])
+        before = tab.run("history.length")
+
         tab.start_loading(address)
         eventually(tab.market, market, within=30)
-        return tab.texts("main"), tab.run("[document.URL, history.length]"), copied_link(tab)
+        steps = tab.run("history.length") - before
+        return tab.texts("main"), tab.run("document.URL"), copied_link(tab), steps
 
 
 ENDINGS = {
