@@ -1,7 +1,33 @@
 import test_tabs { BrowserTab, css, open_tab }
-import ./player { choose_night, move_plug, open_with, set_fuse, try_out }
+import ./player {
+  check_drawing, choose_night, market_shown, move_plug, open_with, outcome, plug_of, sealed,
+  set_fuse, try_out,
+}
 
 with test_tabs
+
+test "README.md's example wins Monday's first market, with the words that it shows" {
+  set_time_limit(120s)
+  tab = open_tab("/")
+  expect market_shown(tab) == "Monday Market 1"
+  for (lineup, news) in [
+    ("Noodles Ices Popcorn Arcade", "Noodles, Popcorn and Arcade went dark, and 1 fuse blew."),
+    ("Ices Arcade", "Everything held at 10 A."),
+    ("Popcorn Arcade", "Everything held at 7 A."),
+    ("Noodles Ices Popcorn", "Everything went dark, and 1 fuse blew."),
+  ] {
+    try_out(tab, lineup.words().list())
+    expect tab.texts(css(".headline")) == [news]
+  }
+
+  tab.click("Add a cord")
+  for stall in ["Noodles", "Popcorn", "Arcade"] { tab.drag(plug_of(stall), css(".box.outlet-a")) }
+  set_fuse(tab, "Cord A", "7")
+  set_fuse(tab, "Generator", "10")
+  expect check_drawing(tab) == "Proved. Every possible wiring has these blackouts."
+  open_with(tab, ["Ices", "Popcorn"])
+  expect outcome(tab) == sealed(5)
+}
 
 // Saturday's first market, after a few trials and with its wiring drawn.
 fn solved_saturday(width: Int) -> BrowserTab {
