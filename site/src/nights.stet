@@ -82,6 +82,10 @@ fn lay_cords(night: Night, edit rng: Rng) -> Wiring? {
     tree.plug_in(:stall(place), Outlet.all[rng.below(night.cords + 1)])
   }
 
+  // The fuse that's checked first is at the end of the longest chain.
+  spec order = tree.farthest_first()
+  prove every at in 0..order.size { tree.distance(order[at]) <= tree.distance(order[0]) }
+
   if tree.distance(tree.farthest_first()[0]) != night.depth { return none }
   if tree.outlets().any(outlet => tree.plugs_in(outlet).size < 2) { return none }
   tree
